@@ -1,0 +1,15 @@
+const noon = "2027-01-09T12:00:00Z"
+const one = "2027-01-09T13:00:00Z"
+
+test "counties are sorted, in lower case and without repeats" {
+  expect parse("START flood.watch.1 {noon} {one} Clay,adams,CLAY") is :publish(bulletin)
+    and bulletin.counties == ["adams", "clay"]
+}
+
+expect parse("") fails :command
+expect parse("HELLO") fails :command
+expect parse("START flood.watch.1") fails :args
+expect parse("START flood {noon} {one} adams") fails :warning
+expect parse("START flood.watch.1 noon {one} adams") fails :time
+expect parse("START flood.watch.1 {noon} {one} adams,") fails :county
+expect parse("START flood.watch.1 {each(noon, one)} {noon} adams") fails :ending
