@@ -1,6 +1,6 @@
 // Reads requests. README.md describes the protocol.
 import time
-import ./bulletins { Bulletin }
+import ./bulletins { Action, Bulletin }
 import ./names { County, Warning }
 import ./rejection { Rejection }
 
@@ -11,17 +11,16 @@ pub type Request = publish(Bulletin)
 pub fn parse(line: [u8]) -> Request {
   text = line.utf8() else fail Rejection.command
   match text.words().list() {
-    ["START", warning, issued, until, counties] => :publish(
-      Bulletin(
-        parse_warning(warning),
-        parse_time(issued),
-        parse_time(until),
-        parse_counties(counties),
-      )
-    )
-    ["START", ..] => fail Rejection.args
+    ["START" | "EXTEND", warning, issued, until, counties] =>
+      parse_bulletin(warning, issued, :in_force(parse_time(until)), counties)
+    ["CANCEL", warning, issued, counties] => parse_bulletin(warning, issued, :cancel, counties)
+    ["START" | "EXTEND" | "CANCEL", ..] => fail Rejection.args
     else => fail Rejection.command
   }
+}
+
+fn parse_bulletin(warning: Str, issued: Str, action: Action, counties: Str) -> Request {
+  :publish(Bulletin(parse_warning(warning), parse_time(issued), action, parse_counties(counties)))
 }
 
 fn parse_warning(word: Str) -> Warning { names.parse_warning(word) else fail Rejection.warning }

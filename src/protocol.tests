@@ -13,3 +13,10 @@ expect parse("START flood {noon} {one} adams") fails :warning
 expect parse("START flood.watch.1 noon {one} adams") fails :time
 expect parse("START flood.watch.1 {noon} {one} adams,") fails :county
 expect parse("START flood.watch.1 {each(noon, one)} {noon} adams") fails :ending
+expect parse("CANCEL flood.watch.1 {noon} {one} adams") fails :args
+
+expect parse("CANCEL flood.watch.1 {noon} adams") is :publish(bulletin)
+  and bulletin.action is :cancel
+
+expect parse("EXTEND flood.watch.1 {noon} {one} adams")
+  == parse("START flood.watch.1 {noon} {one} adams")

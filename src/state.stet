@@ -3,8 +3,7 @@ import server/saved_state
 import server/store
 import ./bulletins { Bulletin }
 import ./names { County, Warning }
-
-pub data Ruling { issued: Moment, until: Moment }
+import ./rulings { Ruling, merge }
 
 pub type State { rulings: store.Table<(County, Warning), Ruling> = store.Table() }
 
@@ -17,8 +16,48 @@ pub State is saved_state.Stored {
 }
 
 pub fn State.publish(edit self, bulletin: Bulletin) {
-  for county in bulletin.counties {
-    ruling = Ruling { issued: bulletin.issued, until: bulletin.until }
-    @rulings.put((county, bulletin.warning), ruling)
+  // Each ruling that the bulletin makes is weighed against the one that stood.
+  claim every county: County, warning: Warning {
+    @ruling(county, warning)
+      == hear((old self).ruling(county, warning), bulletin.says(county, warning))
   }
+
+  // **Other counties.** A bulletin changes nothing in a county that it doesn't name.
+  claim every county: County, warning: Warning {
+    if not bulletin.counties.has(county) {
+      @ruling(county, warning) == (old self).ruling(county, warning)
+    }
+  }
+
+  // **Late bulletins.** What has been canceled stays so, unless this bulletin is newer.
+  claim every county: County, warning: Warning {
+    if (old self).ruling(county, warning) is some(ended)
+        and ended.verdict is not :until(_)
+        and bulletin.issued <= ended.issued {
+      @ruling(county, warning) is some(ruling) and ruling.verdict is not :until(_)
+    }
+  }
+
+  for (warning, ruling) in bulletin.rulings() { @record(warning, ruling, bulletin.counties) }
+}
+
+fn State.record(edit self, warning: Warning, ruling: Ruling, counties: [County]) {
+  claim every county: County, other: Warning {
+    @ruling(county, other) == hear(
+      (old self).ruling(county, other),
+      if other == warning and counties.has(county) { ruling } else { none },
+    )
+  }
+
+  for county in counties {
+    @rulings.put((county, warning), merge(@rulings.get((county, warning)), ruling))
+  }
+}
+
+spec fn State.ruling(self, county: County, warning: Warning) -> Ruling? {
+  @rulings.row((county, warning))
+}
+
+spec fn hear(standing: Ruling?, arriving: Ruling?) -> Ruling? {
+  if arriving is some(ruling) { merge(standing, ruling) } else { standing }
 }

@@ -1,0 +1,25 @@
+const flood = Warning { hazard: "flood", level: 1, number: 1 }
+
+fn at(minute: Int) -> Moment { Moment.from_seconds(60 * minute) }
+
+fn State.verdict(self, county: County, warning: Warning) -> rulings.Verdict? {
+  @rulings.get((county, warning))?.verdict
+}
+
+test "a cancellation in one county leaves the others, and a late extension doesn't undo it" {
+  var state = State {}
+  state.publish(Bulletin(flood, at(0), :in_force(at(60)), ["adams", "boone"]))
+  state.publish(Bulletin(flood, at(20), :cancel, ["adams"]))
+  expect state.verdict("boone", flood) == :until(at(60))
+
+  state.publish(Bulletin(flood, at(10), :in_force(at(90)), ["adams", "boone"]))
+  expect state.verdict("adams", flood) == :canceled
+  expect state.verdict("boone", flood) == :until(at(90))
+}
+
+test "a cancellation may arrive before the start" {
+  var state = State {}
+  state.publish(Bulletin(flood, at(20), :cancel, ["adams"]))
+  state.publish(Bulletin(flood, at(0), :in_force(at(60)), ["adams"]))
+  expect state.verdict("adams", flood) == :canceled
+}
