@@ -4,7 +4,14 @@ import ./rejection { Rejection }
 import ./rulings { Ruling }
 
 // A start and an extension are both `:in_force`, since either may be the first to arrive.
-pub type Action = in_force(until: Moment) | cancel
+pub type Action = in_force(until: Moment) | cancel | upgrade(stronger: Warning, until: Moment)
+
+fn Action.until(self) -> Moment? {
+  match self {
+    :in_force(until) | :upgrade(_, until) => until
+    :cancel => none
+  }
+}
 
 pub type Bulletin {
   pub readonly warning: Warning,
@@ -12,6 +19,8 @@ pub type Bulletin {
   pub readonly action: Action,
   pub readonly counties: List<County>,
 }
+  // An upgrade never weakens a warning.
+  claim if @action is :upgrade(stronger, _) { stronger.level > @warning.level }
 
 pub fn Bulletin.new(
   warning: Warning,
@@ -19,7 +28,8 @@ pub fn Bulletin.new(
   action: Action,
   counties: List<County>,
 ) -> Bulletin {
-  if action is :in_force(until) and until <= issued { fail Rejection.ending }
+  if action.until() is some(until) and until <= issued { fail Rejection.ending }
+  if action is :upgrade(stronger, _) and stronger.level <= warning.level { fail Rejection.weaker }
   Bulletin { warning, issued, action, counties }
 }
 
@@ -29,14 +39,22 @@ pub fn Bulletin.rulings(self) -> List<(Warning, Ruling)> {
   match @action {
     :in_force(until) => [(@warning, Ruling { issued, verdict: :until(until) })]
     :cancel => [(@warning, Ruling { issued, verdict: :canceled })]
+    :upgrade(stronger, until) => [
+      (@warning, Ruling { issued, verdict: :upgraded }),
+      (stronger, Ruling { issued, verdict: :until(until) }),
+    ]
   }
 }
 
 // The same for proofs, of any one warning in any one county.
 pub spec fn Bulletin.says(self, county: County, warning: Warning) -> Ruling? {
-  if not @counties.has(county) or warning != @warning { return none }
+  if not @counties.has(county) { return none }
+  issued = @issued
   match @action {
-    :in_force(until) => Ruling { issued: @issued, verdict: :until(until) }
-    :cancel => Ruling { issued: @issued, verdict: :canceled }
+    :in_force(until) if warning == @warning => Ruling { issued, verdict: :until(until) }
+    :cancel if warning == @warning => Ruling { issued, verdict: :canceled }
+    :upgrade(_, _) if warning == @warning => Ruling { issued, verdict: :upgraded }
+    :upgrade(stronger, until) if warning == stronger => Ruling { issued, verdict: :until(until) }
+    else => none
   }
 }

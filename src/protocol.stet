@@ -14,7 +14,13 @@ pub fn parse(line: [u8]) -> Request {
     ["START" | "EXTEND", warning, issued, until, counties] =>
       parse_bulletin(warning, issued, :in_force(parse_time(until)), counties)
     ["CANCEL", warning, issued, counties] => parse_bulletin(warning, issued, :cancel, counties)
-    ["START" | "EXTEND" | "CANCEL", ..] => fail Rejection.args
+    ["UPGRADE", warning, stronger, issued, until, counties] => parse_bulletin(
+      warning,
+      issued,
+      :upgrade(parse_warning(stronger), parse_time(until)),
+      counties,
+    )
+    ["START" | "EXTEND" | "CANCEL" | "UPGRADE", ..] => fail Rejection.args
     else => fail Rejection.command
   }
 }

@@ -20,3 +20,10 @@ expect parse("CANCEL flood.watch.1 {noon} adams") is :publish(bulletin)
 
 expect parse("EXTEND flood.watch.1 {noon} {one} adams")
   == parse("START flood.watch.1 {noon} {one} adams")
+
+expect parse("UPGRADE flood.watch.1 {noon} {one} adams") fails :args
+expect parse("UPGRADE flood.watch.1 flood.warning.1 {one} {noon} adams") fails :ending
+
+expect parse(
+  "UPGRADE flood.watch.1 {each("flood.advisory.1", "flood.watch.1", "fire.watch.2")} {noon} {one} adams"
+) fails :weaker

@@ -6,3 +6,4 @@ pub type Rejection =
   | county   // A county's name is malformed.
   | time     // A time isn't in RFC 3339.
   | ending   // The warning would end no later than it was issued.
+  | weaker   // An upgrade's level isn't higher.

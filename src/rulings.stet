@@ -1,7 +1,7 @@
 // A ruling is what one bulletin says about one warning in one county. The broker keeps only the
 // newest, so it comes to the same answer in whatever order the bulletins arrive.
 
-pub type Verdict = until(Moment) | canceled
+pub type Verdict = until(Moment) | canceled | upgraded
 
 pub data Ruling { issued: Moment, verdict: Verdict }
 
@@ -20,7 +20,7 @@ pub fn Ruling.outranks(self, other: Ruling) -> Bool {
   if @issued != other.issued { return @issued > other.issued }
   match (@verdict, other.verdict) {
     (:until(end), :until(other_end)) => end > other_end
-    (_, :until(_)) => true
+    (_, :until(_)) | (:upgraded, :canceled) => true
     else => false
   }
 }

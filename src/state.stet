@@ -29,12 +29,20 @@ pub fn State.publish(edit self, bulletin: Bulletin) {
     }
   }
 
-  // **Late bulletins.** What has been canceled stays so, unless this bulletin is newer.
+  // **Late bulletins.** What has been canceled or upgraded stays so, unless this bulletin is newer.
   claim every county: County, warning: Warning {
     if (old self).ruling(county, warning) is some(ended)
         and ended.verdict is not :until(_)
         and bulletin.issued <= ended.issued {
       @ruling(county, warning) is some(ruling) and ruling.verdict is not :until(_)
+    }
+  }
+
+  // **Upgrades.** Each county gets the stronger warning, unless a newer bulletin has ruled on that.
+  claim if bulletin.action is :upgrade(stronger, until) {
+    every county in bulletin.counties {
+      @ruling(county, stronger)?.verdict == :until(until)
+        or ((old self).ruling(county, stronger) is some(newer) and newer.issued >= bulletin.issued)
     }
   }
 

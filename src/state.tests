@@ -1,4 +1,5 @@
 const flood = Warning { hazard: "flood", level: 1, number: 1 }
+const worse = Warning { hazard: "flood", level: 2, number: 7 }
 
 fn at(minute: Int) -> Moment { Moment.from_seconds(60 * minute) }
 
@@ -22,4 +23,24 @@ test "a cancellation may arrive before the start" {
   state.publish(Bulletin(flood, at(20), :cancel, ["adams"]))
   state.publish(Bulletin(flood, at(0), :in_force(at(60)), ["adams"]))
   expect state.verdict("adams", flood) == :canceled
+}
+
+test "an upgrade replaces a warning in its counties, and a late extension doesn't bring it back" {
+  var state = State {}
+  state.publish(Bulletin(flood, at(0), :in_force(at(60)), ["adams", "boone"]))
+  state.publish(Bulletin(flood, at(20), :upgrade(worse, at(80)), ["adams"]))
+  state.publish(Bulletin(flood, at(10), :in_force(at(90)), ["adams", "boone"]))
+  expect state.verdict("adams", flood) == :upgraded
+  expect state.verdict("adams", worse) == :until(at(80))
+  expect state.verdict("boone", flood) == :until(at(90))
+  expect state.verdict("boone", worse) is none
+}
+
+test "a late upgrade doesn't start a warning that has since been canceled" {
+  var state = State {}
+  state.publish(Bulletin(flood, at(0), :in_force(at(60)), ["adams"]))
+  state.publish(Bulletin(worse, at(30), :cancel, ["adams"]))
+  state.publish(Bulletin(flood, at(20), :upgrade(worse, at(80)), ["adams"]))
+  expect state.verdict("adams", flood) == :upgraded
+  expect state.verdict("adams", worse) == :canceled
 }
