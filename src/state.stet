@@ -1,11 +1,23 @@
 // The saved data: where each warning stands in each county.
 import server/saved_state
 import server/store
+import ./boards { Board }
 import ./bulletins { Bulletin }
 import ./names { County, Warning }
 import ./rulings { Ruling, merge }
 
-pub type State { rulings: store.Table<(County, Warning), Ruling> = store.Table() }
+// With `ends`, drawing a board doesn't have to read the county's past warnings.
+data RulingIndexes { ends: store.Index<(County, Moment)> }
+
+RulingIndexes is store.Indexes<(County, Warning), Ruling> {
+  fn add_keys(edit self, key: (County, Warning), ruling: Ruling) {
+    if ruling.verdict is :until(end) { @ends.add((key.0, end)) }
+  }
+}
+
+pub type State {
+  rulings: store.Table<(County, Warning), Ruling, store.InMemory, RulingIndexes> = store.Table(),
+}
 
 pub State is store.Tables
 
@@ -60,6 +72,64 @@ fn State.record(edit self, warning: Warning, ruling: Ruling, counties: [County])
   for county in counties {
     @rulings.put((county, warning), merge(@rulings.get((county, warning)), ruling))
   }
+}
+
+pub fn State.board(self, coverage: [County], now: Moment) -> Board {
+  // **Coverage.** A board has every warning that's in force in its counties, and nothing else.
+  claim every county: County, warning: Warning {
+    result.get((county, warning))
+      == if coverage.has(county) { @in_force_until(county, warning, now) } else { none }
+  }
+
+  var board = Board()
+  for done, covered in coverage {
+    invariant every county: County, warning: Warning {
+      board.get((county, warning))
+        == if coverage[..done].has(county) { @in_force_until(county, warning, now) } else { none }
+    }
+
+    @add_county(edit board, covered, now)
+  }
+
+  board
+}
+
+fn State.add_county(self, edit board: Board, covered: County, now: Moment) {
+  claim every county: County, warning: Warning {
+    board.get((county, warning))
+      == if county == covered and @in_force_until(county, warning, now) is some(end) {
+        end
+      } else {
+        (old board).get((county, warning))
+      }
+  }
+
+  rows = @rulings.all_by(it => it.ends).after((covered, now)).through(covered).to_map()
+  prove every key, ruling in rows { @ruling(key.0, key.1) == ruling }
+  prove every key, ruling in rows {
+    key.0 == covered and ruling.verdict is :until(end) and now < end
+  }
+
+  prove every warning: Warning {
+    if @in_force_until(covered, warning, now) is not none { rows.has((covered, warning)) }
+  }
+
+  for key, ruling in rows {
+    invariant every county: County, warning: Warning {
+      board.get((county, warning))
+        == if rows.has((county, warning)) and not _rest.has((county, warning)) {
+          @in_force_until(county, warning, now)
+        } else {
+          (old board).get((county, warning))
+        }
+    }
+
+    if ruling.verdict is :until(end) { board[key] = end }
+  }
+}
+
+pub spec fn State.in_force_until(self, county: County, warning: Warning, now: Moment) -> Moment? {
+  if @ruling(county, warning)?.verdict is some(:until(end)) and now < end { end } else { none }
 }
 
 spec fn State.ruling(self, county: County, warning: Warning) -> Ruling? {

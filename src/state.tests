@@ -44,3 +44,12 @@ test "a late upgrade doesn't start a warning that has since been canceled" {
   expect state.verdict("adams", flood) == :upgraded
   expect state.verdict("adams", worse) == :canceled
 }
+
+test "a board has only its own counties' warnings, up to the instant at which they end" {
+  var state = State {}
+  state.publish(Bulletin(flood, at(0), :in_force(at(60)), ["adam", "adams", "boone", "clay"]))
+  state.publish(Bulletin(flood, at(1), :cancel, ["boone"]))
+  expect state.board(["adam", "boone", "dane"], at(60) - 1us)
+    == Map.of_pairs([(("adam", flood), at(60))])
+  expect state.board(["adam", "boone", "dane"], at(60)).is_empty()
+}
