@@ -11,13 +11,15 @@ const level_names: [Str; 4] = ["advisory", "watch", "warning", "emergency"]
 
 pub type Level = Int where 0 <= it < 4
 
+pub fn level_name(level: Level) -> Str { level_names[level] }
+
 // This is written as `tornado.warning.12`. It includes the hazard and the level, so every bulletin
 // makes sense by itself, even one that arrives before the start of its warning.
 pub data Warning { hazard: Name, level: Level, number: Int }
 
 pub Warning is Ordered
 
-pub fn Warning.id(self) -> Text { "{@hazard}.{level_names[@level]}.{@number}" }
+pub fn Warning.id(self) -> Text { "{@hazard}.{level_name(@level)}.{@number}" }
 
 pub fn parse_name(word: Str) -> Name? { Name.of(word.lower_ascii()) }
 
