@@ -1,6 +1,8 @@
 // These tests run the real main on a simulated network, disk and clock.
 import time
-import server/scenarios { checkpoint, move_clock, power_loss, stored_rows, write_bytes }
+import server/scenarios {
+  checkpoint, close, move_clock, power_loss, send_sigterm, start, wait, write_bytes,
+}
 
 with scenarios
 
@@ -20,11 +22,94 @@ fn send(connection: Str, line: Str) -> Text {
   write_bytes(connection, "{line}\n", 5s).bytes().utf8_lossy().trim_end()
 }
 
-test "a warning is saved county by county" {
+fn receive(connection: Str) -> List<Text> {
+  write_bytes(connection, "", 1s).bytes().utf8_lossy().lines().map(line => copy line)
+}
+
+fn publish(bulletin: Str) { expect send("ann", bulletin).starts_with("OK") }
+
+// Returns the ticker that a screen gets if it connects now.
+fn ticker_of(coverage: Str) -> Text {
+  reply = send("newcomer", "SUBSCRIBE {coverage}")
+  close("newcomer")
+  reply.cut_text("TICKER ").1 else panic("no ticker")
+}
+
+const all_clear = "TICKER NO WARNINGS IN FORCE"
+
+test "each screen is sent only the changes in its own counties" {
   with_broker(() => {
-    expect send("ann", "START flood.watch.1 {at("11:00")} {at("15:00")} adams,boone") == "OK"
+    expect send("north", "SUBSCRIBE Adams,Boone") == "OK\n{all_clear}"
+    expect send("south", "SUBSCRIBE clay") == "OK\n{all_clear}"
+
+    publish("START flood.watch.1 {at("11:00")} {at("15:00")} adams,boone,dane")
+    expect receive("north") == [
+      "SHOW adams flood.watch.1 {at("15:00")}",
+      "SHOW boone flood.watch.1 {at("15:00")}",
+      "TICKER FLOOD WATCH until Jan 9 15:00Z: ADAMS, BOONE",
+    ]
+
+    publish("EXTEND flood.watch.1 {at("11:10")} {at("16:00")} boone")
+    expect receive("north") == [
+      "SHOW boone flood.watch.1 {at("16:00")}",
+      "TICKER FLOOD WATCH until Jan 9 15:00Z: ADAMS | FLOOD WATCH until Jan 9 16:00Z: BOONE",
+    ]
+
+    publish("CANCEL flood.watch.1 {at("11:20")} adams")
+    expect receive("north")
+      == ["DROP adams flood.watch.1 canceled", "TICKER FLOOD WATCH until Jan 9 16:00Z: BOONE"]
+
+    publish("UPGRADE flood.watch.1 flood.warning.2 {at("11:30")} {at("17:00")} boone")
+    expect receive("north") == [
+      "SHOW boone flood.warning.2 {at("17:00")}",
+      "DROP boone flood.watch.1 upgraded",
+      "TICKER FLOOD WARNING until Jan 9 17:00Z: BOONE",
+    ]
+    expect receive("south") == []
+  })
+}
+
+test "a late or repeated bulletin sends a screen nothing" {
+  with_broker(() => {
+    first = "START flood.watch.1 {at("11:00")} {at("15:00")} adams,boone"
+    publish(first)
+    publish("CANCEL flood.watch.1 {at("11:20")} adams")
+    _ = send("screen", "SUBSCRIBE adams,boone")
+    publish(first)
+    publish("EXTEND flood.watch.1 {at("11:10")} {at("15:00")} adams,boone")
+    expect receive("screen") == []
+  })
+}
+
+test "a screen may stay silent or ping, and half a line doesn't hold up its updates" {
+  with_broker(() => {
+    _ = send("screen", "SUBSCRIBE adams")
+    wait(5m)
+    expect send("screen", "PING\nSUBSCRIBE boone\nPING") == "PONG\nERR subscribed\nPONG"
+
+    _ = write_bytes("screen", "PI", 1s)
+    publish("START flood.watch.1 {at("11:00")} {at("15:00")} adams")
+    expect receive("screen").size == 2
+    expect send("screen", "NG") == "PONG"
+    expect send("screen", "a".repeat(70_000)) == "ERR too_long"
+  })
+}
+
+test "a shutdown doesn't wait for screens" {
+  with_broker(() => {
+    _ = send("screen", "SUBSCRIBE adams")
+    since = checkpoint()
+    send_sigterm()
+    expect since.exit_codes() == [0] and checkpoint().at - since.at < 1000
+  })
+}
+
+test "a warning survives a power failure" {
+  with_broker(() => {
+    publish("START flood.watch.1 {at("11:00")} {at("15:00")} adams,boone")
     power_loss()
-    expect stored_rows("rulings").size == 2
+    start([])
+    expect ticker_of("adams,boone") == "FLOOD WATCH until Jan 9 15:00Z: ADAMS, BOONE"
   })
 }
 

@@ -6,7 +6,7 @@ import ./rejection { Rejection }
 
 pub const max_line_size = 64 << 10
 
-pub type Request = publish(Bulletin)
+pub type Request = publish(Bulletin) | subscribe(coverage: List<County>) | ping
 
 pub fn parse(line: [u8]) -> Request {
   text = line.utf8() else fail Rejection.command
@@ -20,7 +20,9 @@ pub fn parse(line: [u8]) -> Request {
       :upgrade(parse_warning(stronger), parse_time(until)),
       counties,
     )
-    ["START" | "EXTEND" | "CANCEL" | "UPGRADE", ..] => fail Rejection.args
+    ["SUBSCRIBE", counties] => :subscribe(parse_counties(counties))
+    ["PING"] => :ping
+    ["START" | "EXTEND" | "CANCEL" | "UPGRADE" | "SUBSCRIBE" | "PING", ..] => fail Rejection.args
     else => fail Rejection.command
   }
 }

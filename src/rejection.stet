@@ -1,9 +1,10 @@
 // Why a request was refused. The client gets "ERR" and the case's name, and nothing has changed.
 pub type Rejection =
-  | command  // There's no such command.
-  | args     // It has the wrong number of arguments.
-  | warning  // A warning isn't written as HAZARD.LEVEL.NUMBER.
-  | county   // A county's name is malformed.
-  | time     // A time isn't in RFC 3339.
-  | ending   // The warning would end no later than it was issued.
-  | weaker   // An upgrade's level isn't higher.
+  | command     // There's no such command.
+  | args        // It has the wrong number of arguments.
+  | warning     // A warning isn't written as HAZARD.LEVEL.NUMBER.
+  | county      // A county's name is malformed.
+  | time        // A time isn't in RFC 3339.
+  | ending      // The warning would end no later than it was issued.
+  | weaker      // An upgrade's level isn't higher.
+  | subscribed  // A screen can only send PING.

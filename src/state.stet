@@ -4,7 +4,7 @@ import server/store
 import ./boards { Board }
 import ./bulletins { Bulletin }
 import ./names { County, Warning }
-import ./rulings { Ruling, merge }
+import ./rulings { Ruling, Verdict, merge }
 
 // With `ends`, drawing a board doesn't have to read the county's past warnings.
 data RulingIndexes { ends: store.Index<(County, Moment)> }
@@ -72,6 +72,10 @@ fn State.record(edit self, warning: Warning, ruling: Ruling, counties: [County])
   for county in counties {
     @rulings.put((county, warning), merge(@rulings.get((county, warning)), ruling))
   }
+}
+
+pub fn State.verdict(self, county: County, warning: Warning) -> Verdict? {
+  @rulings.get((county, warning))?.verdict
 }
 
 pub fn State.board(self, coverage: [County], now: Moment) -> Board {

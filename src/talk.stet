@@ -3,7 +3,9 @@ import net
 import server/listener
 import server/rules
 import ./bulletins { Bulletin }
-import ./protocol { max_line_size }
+import ./protocol { Request, max_line_size }
+import ./rejection { Rejection }
+import ./screens { Screen }
 import ./state { database }
 
 pub const options: listener.Options = listener.Options {
@@ -16,17 +18,67 @@ pub const options: listener.Options = listener.Options {
 pub fn handle_connection(edit connection: listener.Connection) {
   loop {
     connection.mark_idle()  // A shutdown doesn't wait for a connection that is between requests.
-    line = connection.read_line(max_line_size)
-    request = protocol.parse(line) catch reason {
-      connection.send("ERR {reason.name}\n")
-
-      // The client may be speaking another protocol, so its later lines mustn't run as commands.
-      if reason is :command { return }
-      continue
-    }
-
-    match request {
+    match read_request(edit connection) else continue {
       :publish(bulletin) => connection.send("{publish(bulletin)}\n")
+      :subscribe(coverage) => follow(edit connection, Screen(coverage))
+      :ping => connection.send("PONG\n")
+    }
+  }
+}
+
+// Returns none if the request was malformed, and has been refused.
+fn read_request(edit connection: listener.Connection) -> Request? {
+  line = connection.read_line(max_line_size)
+  protocol.parse(line) catch reason {
+    refuse(edit connection, reason)
+    none
+  }
+}
+
+fn refuse(edit connection: listener.Connection, reason: Rejection) {
+  connection.send("ERR {reason.name}\n")
+
+  // The client may be speaking another protocol, so its later lines mustn't run as commands.
+  if reason is :command {
+    connection.flush()
+    fail listener.EndReason.closed
+  }
+}
+
+// Keeps a screen up to date until its connection ends. A slow one skips ahead to what's in force
+// now, so nothing queues up for it and it holds up nobody else.
+fn follow(edit connection: listener.Connection, take screen: Screen) {
+  connection.send("OK\n{catch_up(edit screen, is_first: true)}")
+  loop {
+    wait_until_stale(edit connection, screen)
+    connection.send(catch_up(edit screen))
+  }
+}
+
+// Returns the lines to send, which may be none at all.
+fn catch_up(edit screen: Screen, is_first: Bool = false) -> Text {
+  state = database.state()
+  changes = screen.catch_up(state, Clock.now())
+  if changes.is_empty() and not is_first { "" } else { screen.update(changes, state) }
+}
+
+// Answers the screen's requests meanwhile. Half a line from it doesn't hold up its updates.
+fn wait_until_stale(edit connection: listener.Connection, screen: Screen) {
+  news = database.watch(state => screen.is_behind(state)) catch e {
+    Log.line("can't follow the warnings: {e}")
+    fail listener.EndReason.aborted
+  }
+
+  while not news.is_due() {
+    connection.mark_idle()
+    if listener.is_draining() { fail listener.EndReason.draining }
+    _ = connection.wait_for_more_input_or(news.key, forever, () => news.is_due())
+
+    input = connection.buffered()
+    if not input.has('\n') and input.size <= max_line_size { continue }
+    match read_request(edit connection) else continue {
+      :ping => connection.send("PONG\n")
+      :publish(_) | :subscribe(_) => refuse(edit connection, :subscribed)
     }
   }
 }
