@@ -9,13 +9,14 @@ with scenarios
 // Starts the broker, with its clock at noon.
 fn with_broker(scenario: fn()) {
   scenarios.run(main, settings: ["--listen", "127.0.0.1:8090"], () => {
-    noon = time.parse(at("12:00")) else panic("not a time")
-    move_clock(noon - Moment.from_ms(checkpoint().at))
+    move_clock(moment("12:00") - clock_now())
     scenario()
   })
 }
 
 fn at(clock: Str) -> Text { "2027-01-09T{clock}:00Z" }
+fn moment(clock: Str) -> Moment { time.parse(at(clock)) else panic("not a time") }
+fn clock_now() -> Moment { Moment.from_ms(checkpoint().at) }
 
 // Sends a line on the named connection, which stays open, and returns what arrives.
 fn send(connection: Str, line: Str) -> Text {
@@ -124,5 +125,46 @@ test "a malformed bulletin leaves the connection open, and a line that isn't a c
 test "a line that's too long closes the connection" {
   with_broker(() => {
     expect send("ann", "START {"a".repeat(64 << 10)}") == "ERR too_long"
+  })
+}
+
+test "a warning is dropped when its time is up, and not before" {
+  with_broker(() => {
+    publish("START flood.watch.1 {at("11:00")} {at("12:01")} adams,boone")
+    _ = send("screen", "SUBSCRIBE adams,boone")
+    publish("EXTEND flood.watch.1 {at("11:10")} {at("12:02")} boone")
+    _ = receive("screen")
+
+    wait(moment("12:01") - clock_now() - 1.1s)
+    expect receive("screen") == []
+    expect receive("screen")
+      == ["DROP adams flood.watch.1 expired", "TICKER FLOOD WATCH until Jan 9 12:02Z: BOONE"]
+
+    wait(1m)
+    expect receive("screen") == ["DROP boone flood.watch.1 expired", all_clear]
+  })
+}
+
+test "a late extension doesn't revive a warning that a newer bulletin cut short" {
+  with_broker(() => {
+    publish("EXTEND flood.watch.1 {at("11:20")} {at("11:30")} adams")
+    publish("EXTEND flood.watch.1 {at("11:10")} {at("15:00")} adams")
+    expect ticker_of("adams") == "NO WARNINGS IN FORCE"
+  })
+}
+
+test "old and new screens agree after the clock is set forward or back" {
+  with_broker(() => {
+    publish("START flood.watch.1 {at("11:00")} {at("15:00")} adams")
+    _ = send("screen", "SUBSCRIBE adams")
+    move_clock(4h)
+    wait(1s)
+    expect receive("screen") == ["DROP adams flood.watch.1 expired", all_clear]
+    expect ticker_of("adams") == "NO WARNINGS IN FORCE"
+
+    move_clock(-4h)
+    wait(1s)
+    expect receive("screen")
+      == ["SHOW adams flood.watch.1 {at("15:00")}", "TICKER {ticker_of("adams")}"]
   })
 }

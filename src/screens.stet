@@ -9,7 +9,7 @@ import ./ticker
 pub type Screen {
   pub readonly coverage: List<County>,
   pub readonly board: Board = Board(),
-  drawn_at: Moment = Moment.epoch(),
+  pub readonly drawn_at: Moment = Moment.epoch(),
 }
 
 pub fn Screen.new(coverage: List<County>) -> Screen { Screen { coverage } }
@@ -34,6 +34,13 @@ pub fn Screen.catch_up(edit self, state: State, now: Moment) -> Changes {
 
 // Returns whether a bulletin has changed this screen's board since it last caught up.
 pub fn Screen.is_behind(self, state: State) -> Bool { state.board(@coverage, @drawn_at) != @board }
+
+// Returns the time at which the first of the board's warnings ends.
+pub fn Screen.next_expiry(self) -> Moment? {
+  claim every _, until in @board { result is some(first) and first <= until }
+
+  @board.values().min()
+}
 
 // Returns the lines for the changes that `catch_up` has just found in `state`. Every SHOW comes
 // before any DROP, so that an upgrade leaves no gap even on a screen that draws each line at once.

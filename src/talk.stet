@@ -8,6 +8,9 @@ import ./rejection { Rejection }
 import ./screens { Screen }
 import ./state { database }
 
+// How soon a screen notices that the machine's clock has been set.
+const clock_check_interval = 1s
+
 pub const options: listener.Options = listener.Options {
   files_per_connection: 0,
   memory_per_connection: 256 << 10,
@@ -62,17 +65,25 @@ fn catch_up(edit screen: Screen, is_first: Bool = false) -> Text {
   if changes.is_empty() and not is_first { "" } else { screen.update(changes, state) }
 }
 
-// Answers the screen's requests meanwhile. Half a line from it doesn't hold up its updates.
+// Returns when a bulletin or the time may have changed the screen's board, and answers its requests
+// meanwhile. Half a line from it doesn't hold up its updates.
 fn wait_until_stale(edit connection: listener.Connection, screen: Screen) {
   news = database.watch(state => screen.is_behind(state)) catch e {
     Log.line("can't follow the warnings: {e}")
     fail listener.EndReason.aborted
   }
 
+  expiry = screen.next_expiry()
   while not news.is_due() {
+    // If the clock has been set back, a warning that seemed to be over may be in force after all.
+    now = Clock.now()
+    time_left = if expiry is some(end) { end - now } else { forever }
+    if time_left <= 0s or now < screen.drawn_at { return }
+
     connection.mark_idle()
     if listener.is_draining() { fail listener.EndReason.draining }
-    _ = connection.wait_for_more_input_or(news.key, forever, () => news.is_due())
+    timeout = min(time_left, clock_check_interval)
+    _ = connection.wait_for_more_input_or(news.key, timeout, () => news.is_due())
 
     input = connection.buffered()
     if not input.has('\n') and input.size <= max_line_size { continue }
