@@ -6,10 +6,14 @@ import server/scenarios {
 
 with scenarios
 
-// Starts the broker, with its clock at noon.
+const token = "0123456789abcdef0123456789abcdef"
+
+// Starts the broker, with its clock at noon and a forecaster logged in on the connection "ann".
 fn with_broker(scenario: fn()) {
-  scenarios.run(main, settings: ["--listen", "127.0.0.1:8090"], () => {
+  settings: [Str; 3] = ["--listen", "127.0.0.1:8090", "FORECASTERS=ann:{token}"]
+  scenarios.run(main, settings: settings, () => {
     move_clock(moment("12:00") - clock_now())
+    log_in("ann")
     scenario()
   })
 }
@@ -26,6 +30,8 @@ fn send(connection: Str, line: Str) -> Text {
 fn receive(connection: Str) -> List<Text> {
   write_bytes(connection, "", 1s).bytes().utf8_lossy().lines().map(line => copy line)
 }
+
+fn log_in(connection: Str) { expect send(connection, "LOGIN {token}") == "OK" }
 
 fn publish(bulletin: Str) { expect send("ann", bulletin).starts_with("OK") }
 
@@ -166,5 +172,27 @@ test "old and new screens agree after the clock is set forward or back" {
     wait(1s)
     expect receive("screen")
       == ["SHOW adams flood.watch.1 {at("15:00")}", "TICKER {ticker_of("adams")}"]
+  })
+}
+
+test "a stranger can't publish" {
+  with_broker(() => {
+    bulletin = "START flood.watch.1 {at("11:00")} {at("15:00")} adams"
+    reply = write_bytes("stranger", "{bulletin}\n", 1s)
+    expect reply.bytes() == "ERR login\n" and reply.is_closed()
+
+    guess = write_bytes("guesser", "LOGIN {token}0\nLOGIN {token}\n{bulletin}\n", 1s)
+    expect guess.bytes() == "ERR token\n" and guess.is_closed()
+
+    _ = send("screen", "SUBSCRIBE adams")
+    expect send("screen", bulletin) == "ERR subscribed"
+    expect ticker_of("adams") == "NO WARNINGS IN FORCE"
+  })
+}
+
+test "a forecaster may stay silent between bulletins" {
+  with_broker(() => {
+    wait(5m)
+    publish("START flood.watch.1 {at("11:00")} {at("15:00")} adams")
   })
 }

@@ -6,11 +6,12 @@ import ./rejection { Rejection }
 
 pub const max_line_size = 64 << 10
 
-pub type Request = publish(Bulletin) | subscribe(coverage: List<County>) | ping
+pub type Request = login(token: Text) | publish(Bulletin) | subscribe(coverage: List<County>) | ping
 
 pub fn parse(line: [u8]) -> Request {
   text = line.utf8() else fail Rejection.command
   match text.words().list() {
+    ["LOGIN", token] => :login(token)
     ["START" | "EXTEND", warning, issued, until, counties] =>
       parse_bulletin(warning, issued, :in_force(parse_time(until)), counties)
     ["CANCEL", warning, issued, counties] => parse_bulletin(warning, issued, :cancel, counties)
@@ -22,7 +23,8 @@ pub fn parse(line: [u8]) -> Request {
     )
     ["SUBSCRIBE", counties] => :subscribe(parse_counties(counties))
     ["PING"] => :ping
-    ["START" | "EXTEND" | "CANCEL" | "UPGRADE" | "SUBSCRIBE" | "PING", ..] => fail Rejection.args
+    ["LOGIN" | "START" | "EXTEND" | "CANCEL" | "UPGRADE" | "SUBSCRIBE" | "PING", ..] =>
+      fail Rejection.args
     else => fail Rejection.command
   }
 }

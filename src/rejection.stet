@@ -8,3 +8,5 @@ pub type Rejection =
   | ending      // The warning would end no later than it was issued.
   | weaker      // An upgrade's level isn't higher.
   | subscribed  // A screen can only send PING.
+  | token       // The token isn't a forecaster's.
+  | login       // Only a forecaster who has logged in can publish.

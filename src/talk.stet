@@ -1,8 +1,8 @@
 // Handles one connection: it reads each line, carries it out, and sends the reply.
 import net
+import server/config
 import server/listener
-import server/rules
-import ./bulletins { Bulletin }
+import ./forecasters { Forecaster }
 import ./protocol { Request, max_line_size }
 import ./rejection { Rejection }
 import ./screens { Screen }
@@ -18,11 +18,21 @@ pub const options: listener.Options = listener.Options {
   shutdown_timeout: 4s,
 }
 
-pub fn handle_connection(edit connection: listener.Connection) {
+pub fn handle_connection(edit connection: listener.Connection, tokens: config.Tokens) {
+  var forecaster: Forecaster? = none
   loop {
     connection.mark_idle()  // A shutdown doesn't wait for a connection that is between requests.
     match read_request(edit connection) else continue {
-      :publish(bulletin) => connection.send("{publish(bulletin)}\n")
+      :login(token) => {
+        forecaster =
+          forecasters.log_in(connection.socket, token, tokens) else hang_up(edit connection, :token)
+        connection.idle_timeout = forever  // Hours may pass between bulletins.
+        connection.send("OK\n")
+      }
+      :publish(bulletin) => {
+        author = forecaster else hang_up(edit connection, :login)
+        connection.send("{author.publish(bulletin)}\n")
+      }
       :subscribe(coverage) => follow(edit connection, Screen(coverage))
       :ping => connection.send("PONG\n")
     }
@@ -33,6 +43,8 @@ pub fn handle_connection(edit connection: listener.Connection) {
 fn read_request(edit connection: listener.Connection) -> Request? {
   line = connection.read_line(max_line_size)
   protocol.parse(line) catch reason {
+    // The client may be speaking another protocol, so its later lines mustn't run as commands.
+    if reason is :command { hang_up(edit connection, reason) }
     refuse(edit connection, reason)
     none
   }
@@ -40,12 +52,12 @@ fn read_request(edit connection: listener.Connection) -> Request? {
 
 fn refuse(edit connection: listener.Connection, reason: Rejection) {
   connection.send("ERR {reason.name}\n")
+}
 
-  // The client may be speaking another protocol, so its later lines mustn't run as commands.
-  if reason is :command {
-    connection.flush()
-    fail listener.EndReason.closed
-  }
+fn hang_up(edit connection: listener.Connection, reason: Rejection) -> never {
+  refuse(edit connection, reason)
+  connection.flush()
+  fail listener.EndReason.closed
 }
 
 // Keeps a screen up to date until its connection ends. A slow one skips ahead to what's in force
@@ -89,19 +101,9 @@ fn wait_until_stale(edit connection: listener.Connection, screen: Screen) {
     if not input.has('\n') and input.size <= max_line_size { continue }
     match read_request(edit connection) else continue {
       :ping => connection.send("PONG\n")
-      :publish(_) | :subscribe(_) => refuse(edit connection, :subscribed)
+      :login(_) | :publish(_) | :subscribe(_) => refuse(edit connection, :subscribed)
     }
   }
-}
-
-// Returns the reply, once the bulletin is on disk.
-fn publish(bulletin: Bulletin) -> Text {
-  database.change(rules.no_caller(), (state, _) => state.publish(bulletin)) catch e {
-    Log.line("can't save a bulletin: {e}")
-    return "ERR down"
-  }
-
-  "OK"
 }
 
 // The listener calls this whenever a connection ends, unless handle_connection returned normally.
