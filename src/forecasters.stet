@@ -4,6 +4,7 @@ import server/auth_throttle
 import server/config
 import server/rules
 import ./bulletins { Bulletin }
+import ./receipts
 import ./state { database }
 
 // Only `log_in` can make one of these.
@@ -18,10 +19,12 @@ pub fn log_in(socket: net.Conn, token: Str, tokens: config.Tokens) -> Forecaster
 
 // Returns the reply, once the bulletin is on disk.
 pub fn Forecaster.publish(self, bulletin: Bulletin) -> Text {
-  database.change(rules.no_caller(), (state, _) => state.publish(bulletin)) catch e {
+  database.change(rules.no_caller(), (state, tx) => {
+    reply = receipts.receipt(state, bulletin, tx.now)
+    state.publish(bulletin)
+    reply
+  }) catch e {
     Log.line("can't save a bulletin from {@name}: {e}")
-    return "ERR down"
+    "ERR down"
   }
-
-  "OK"
 }

@@ -196,3 +196,22 @@ test "a forecaster may stay silent between bulletins" {
     publish("START flood.watch.1 {at("11:00")} {at("15:00")} adams")
   })
 }
+
+test "the reply says what a bulletin did in each county" {
+  with_broker(() => {
+    first = "START flood.watch.1 {at("11:00")} {at("15:00")} boone,adams"
+    expect send("ann", first) == "OK changed=adams,boone"
+    expect send("ann", first) == "OK unchanged=adams,boone"
+    expect send("ann", "CANCEL flood.watch.2 {at("11:20")} adams") == "OK unchanged=adams"
+    expect send("ann", "CANCEL flood.watch.1 {at("11:20")} adams") == "OK changed=adams"
+    expect send("ann", "EXTEND flood.watch.1 {at("11:10")} {at("15:00")} adams,boone,clay")
+      == "OK changed=clay unchanged=boone late=adams"
+
+    // Adams gets the stronger warning too, which nobody has canceled.
+    expect send(
+      "ann",
+      "UPGRADE flood.watch.1 flood.warning.1 {at("11:15")} {at("16:00")} adams,clay",
+    ) == "OK changed=clay late=adams"
+    expect ticker_of("adams") == "FLOOD WARNING until Jan 9 16:00Z: ADAMS"
+  })
+}

@@ -60,7 +60,7 @@ pub fn Screen.update(self, changes: Changes, state: State) -> Text {
 }
 
 fn why_dropped(state: State, county: County, warning: Warning) -> Str {
-  match state.verdict(county, warning) {
+  match state.ruling(county, warning)?.verdict {
     some(:canceled) => "canceled"
     some(:upgraded) => "upgraded"
     some(:until(_)) | none => "expired"

@@ -4,7 +4,7 @@ import server/store
 import ./boards { Board }
 import ./bulletins { Bulletin }
 import ./names { County, Warning }
-import ./rulings { Ruling, Verdict, merge }
+import ./rulings { Ruling, merge }
 
 // With `ends`, drawing a board doesn't have to read the county's past warnings.
 data RulingIndexes { ends: store.Index<(County, Moment)> }
@@ -74,8 +74,8 @@ fn State.record(edit self, warning: Warning, ruling: Ruling, counties: [County])
   }
 }
 
-pub fn State.verdict(self, county: County, warning: Warning) -> Verdict? {
-  @rulings.get((county, warning))?.verdict
+pub fn State.ruling(self, county: County, warning: Warning) -> Ruling? {
+  @rulings.get((county, warning))
 }
 
 pub fn State.board(self, coverage: [County], now: Moment) -> Board {
@@ -134,10 +134,6 @@ fn State.add_county(self, edit board: Board, covered: County, now: Moment) {
 
 pub spec fn State.in_force_until(self, county: County, warning: Warning, now: Moment) -> Moment? {
   if @ruling(county, warning)?.verdict is some(:until(end)) and now < end { end } else { none }
-}
-
-spec fn State.ruling(self, county: County, warning: Warning) -> Ruling? {
-  @rulings.row((county, warning))
 }
 
 spec fn hear(standing: Ruling?, arriving: Ruling?) -> Ruling? {

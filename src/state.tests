@@ -3,6 +3,10 @@ const worse = Warning { hazard: "flood", level: 2, number: 7 }
 
 fn at(minute: Int) -> Moment { Moment.from_seconds(60 * minute) }
 
+fn State.verdict(self, county: County, warning: Warning) -> rulings.Verdict? {
+  @ruling(county, warning)?.verdict
+}
+
 test "a cancellation in one county leaves the others, and a late extension doesn't undo it" {
   var state = State {}
   state.publish(Bulletin(flood, at(0), :in_force(at(60)), ["adams", "boone"]))
