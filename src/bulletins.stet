@@ -3,6 +3,9 @@ import ./names { County, Warning }
 import ./rejection { Rejection }
 import ./rulings { Ruling }
 
+// How far ahead of the broker's clock a forecaster's may be.
+const max_clock_skew = 1m
+
 // A start and an extension are both `:in_force`, since either may be the first to arrive.
 pub type Action = in_force(until: Moment) | cancel | upgrade(stronger: Warning, until: Moment)
 
@@ -32,6 +35,9 @@ pub fn Bulletin.new(
   if action is :upgrade(stronger, _) and stronger.level <= warning.level { fail Rejection.weaker }
   Bulletin { warning, issued, action, counties }
 }
+
+// A bulletin that was dated next year would overrule every attempt to cancel it.
+pub fn Bulletin.is_from_future(self, now: Moment) -> Bool { @issued > now + max_clock_skew }
 
 // What this bulletin rules in each of its counties.
 pub fn Bulletin.rulings(self) -> List<(Warning, Ruling)> {

@@ -215,3 +215,12 @@ test "the reply says what a bulletin did in each county" {
     expect ticker_of("adams") == "FLOOD WARNING until Jan 9 16:00Z: ADAMS"
   })
 }
+
+test "a bulletin from the future is refused, but a clock may be a minute fast" {
+  with_broker(() => {
+    expect send("ann", "START flood.watch.1 {at("12:02")} {at("15:00")} adams") == "ERR future"
+    expect send("ann", "CANCEL flood.watch.1 9999-12-31T23:59:59Z adams") == "ERR future"
+    expect send("ann", "START flood.watch.1 {at("12:01")} {at("15:00")} adams")
+      == "OK changed=adams"
+  })
+}

@@ -10,3 +10,4 @@ pub type Rejection =
   | subscribed  // A screen can only send PING.
   | token       // The token isn't a forecaster's.
   | login       // Only a forecaster who has logged in can publish.
+  | future      // The bulletin's issue time is still to come.
