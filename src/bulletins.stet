@@ -1,7 +1,7 @@
 // What a forecaster publishes.
 import ./names { County, Warning }
 import ./rejection { Rejection }
-import ./rulings { Ruling }
+import ./rulings { Ruling, max_duration }
 
 // How far ahead of the broker's clock a forecaster's may be.
 const max_clock_skew = 1m
@@ -22,6 +22,8 @@ pub type Bulletin {
   pub readonly action: Action,
   pub readonly counties: List<County>,
 }
+  claim if @action.until() is some(until) { until <= @issued + max_duration }
+
   // An upgrade never weakens a warning.
   claim if @action is :upgrade(stronger, _) { stronger.level > @warning.level }
 
@@ -31,7 +33,10 @@ pub fn Bulletin.new(
   action: Action,
   counties: List<County>,
 ) -> Bulletin {
-  if action.until() is some(until) and until <= issued { fail Rejection.ending }
+  if action.until() is some(until) and not (issued < until <= issued + max_duration) {
+    fail Rejection.ending
+  }
+
   if action is :upgrade(stronger, _) and stronger.level <= warning.level { fail Rejection.weaker }
   Bulletin { warning, issued, action, counties }
 }

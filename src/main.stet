@@ -10,6 +10,7 @@ import server/listener
 import server/saved_state
 import ./state { database }
 import ./talk
+import ./upkeep
 
 data Options is cli.Cli {
   listen: net.Address,  // where forecasters and screens connect
@@ -24,6 +25,7 @@ fn serve(address: net.Address, tokens: config.Tokens) {
     port => Console.line("listening on {address.line_with_port(port)}"),
     connection => talk.handle_connection(edit connection, tokens),
     talk.send_goodbye,
+    background: upkeep.run,
   )
   if not has_listened { tasks.quit(1) }
 }

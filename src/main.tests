@@ -1,7 +1,7 @@
 // These tests run the real main on a simulated network, disk and clock.
 import time
 import server/scenarios {
-  checkpoint, close, move_clock, power_loss, send_sigterm, start, wait, write_bytes,
+  checkpoint, close, move_clock, power_loss, send_sigterm, start, stored_rows, wait, write_bytes,
 }
 
 with scenarios
@@ -222,5 +222,19 @@ test "a bulletin from the future is refused, but a clock may be a minute fast" {
     expect send("ann", "CANCEL flood.watch.1 9999-12-31T23:59:59Z adams") == "ERR future"
     expect send("ann", "START flood.watch.1 {at("12:01")} {at("15:00")} adams")
       == "OK changed=adams"
+  })
+}
+
+test "old rulings are cleared out, and a late bulletin still revives nothing" {
+  with_broker(() => {
+    counties = List.filled_by(1_200, i => "c{i}").join(",")
+    publish("CANCEL flood.watch.1 {at("11:20")} {counties}")
+    move_clock(24h * 30)
+    wait(10m)
+    expect stored_rows("rulings").is_empty()
+
+    expect send("ann", "START flood.watch.1 {at("11:10")} 2027-02-08T11:10:00Z c1")
+      == "OK unchanged=c1"
+    expect ticker_of("c1") == "NO WARNINGS IN FORCE"
   })
 }

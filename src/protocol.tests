@@ -27,3 +27,6 @@ expect parse("UPGRADE flood.watch.1 flood.warning.1 {one} {noon} adams") fails :
 expect parse(
   "UPGRADE flood.watch.1 {each("flood.advisory.1", "flood.watch.1", "fire.watch.2")} {noon} {one} adams"
 ) fails :weaker
+
+expect parse("START flood.watch.1 {noon} 2027-02-08T12:00:00Z adams") is :publish(_)
+expect parse("START flood.watch.1 {noon} 2027-02-08T12:00:01Z adams") fails :ending

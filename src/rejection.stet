@@ -5,7 +5,7 @@ pub type Rejection =
   | warning     // A warning isn't written as HAZARD.LEVEL.NUMBER.
   | county      // A county's name is malformed.
   | time        // A time isn't in RFC 3339.
-  | ending      // The warning would end no later than it was issued.
+  | ending      // The warning doesn't end in the 30 days after the bulletin's issue time.
   | weaker      // An upgrade's level isn't higher.
   | subscribed  // A screen can only send PING.
   | token       // The token isn't a forecaster's.

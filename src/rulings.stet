@@ -1,9 +1,14 @@
 // A ruling is what one bulletin says about one warning in one county. The broker keeps only the
 // newest, so it comes to the same answer in whatever order the bulletins arrive.
 
+// The furthest ahead that one bulletin can put a warning's end. Without a limit, a cancellation
+// would have to be remembered for ever.
+pub const max_duration = 24h * 30
+
 pub type Verdict = until(Moment) | canceled | upgraded
 
 pub data Ruling { issued: Moment, verdict: Verdict }
+  where if verdict is :until(end) { end <= issued + max_duration } else { true }
 
 // Returns the ending time if the warning is in force, and otherwise none.
 pub fn Ruling.in_force_until(self, now: Moment) -> Moment? {
@@ -11,6 +16,20 @@ pub fn Ruling.in_force_until(self, now: Moment) -> Moment? {
   claim if result is some(end) { @verdict == :until(end) }
 
   if @verdict is :until(end) and now < end { end } else { none }
+}
+
+pub fn Ruling.can_be_forgotten(self, now: Moment) -> Bool { @issued + max_duration <= now }
+
+// Neither a forgotten ruling, nor any late one that it would have overruled, is in force again.
+pub proof fn forgetting_revives_nothing(
+  forgotten: Ruling,
+  late: Ruling,
+  now: Moment,
+  later: Moment,
+) {
+  require forgotten.can_be_forgotten(now), late.issued <= forgotten.issued, now <= later
+
+  claim forgotten.in_force_until(later) is none and late.in_force_until(later) is none
 }
 
 // Ties are broken by what the rulings say, since the order of arrival mustn't matter.

@@ -7,10 +7,11 @@ import ./names { County, Warning }
 import ./rulings { Ruling, merge }
 
 // With `ends`, drawing a board doesn't have to read the county's past warnings.
-data RulingIndexes { ends: store.Index<(County, Moment)> }
+data RulingIndexes { ends: store.Index<(County, Moment)>, issued: store.Index<Moment> }
 
 RulingIndexes is store.Indexes<(County, Warning), Ruling> {
   fn add_keys(edit self, key: (County, Warning), ruling: Ruling) {
+    @issued.add(ruling.issued)
     if ruling.verdict is :until(end) { @ends.add((key.0, end)) }
   }
 }
@@ -24,7 +25,19 @@ pub State is store.Tables
 pub const database = saved_state.Database<State>.new()
 
 pub State is saved_state.Stored {
-  fn rules(_before: State, _after: State, edit _tx: saved_state.Tx) {}
+  fn rules(before: State, after: State, edit tx: saved_state.Tx) {
+    newest_stands = after.rulings.all_changes(
+      before.rulings,
+      (_, earlier, later) => match (earlier, later) {
+        (none, _) => true
+        (some(replaced), some(ruling)) => not replaced.outranks(ruling)
+        (some(removed), none) => removed.can_be_forgotten(tx.now)
+      },
+    )
+    kept_newest_stands =
+      tx.keeps_rule("a ruling stands until it's outranked or too old to matter", newest_stands)
+    proved require kept_newest_stands
+  }
 }
 
 pub fn State.publish(edit self, bulletin: Bulletin) {
@@ -72,6 +85,22 @@ fn State.record(edit self, warning: Warning, ruling: Ruling, counties: [County])
   for county in counties {
     @rulings.put((county, warning), merge(@rulings.get((county, warning)), ruling))
   }
+}
+
+// Removes up to `limit` of the rulings that are too old to matter, and returns how many.
+pub fn State.forget_old_rulings(edit self, now: Moment, limit: Int) -> Size {
+  claim every county: County, warning: Warning {
+    @ruling(county, warning) == (old self).ruling(county, warning)
+      or (@ruling(county, warning) is none
+        and (old self).ruling(county, warning) is some(removed)
+        and removed.can_be_forgotten(now))
+  }
+
+  oldest = @rulings.all_by(it => it.issued).limit(limit).to_list()
+  outdated = oldest.filter(((_, ruling)) => ruling.can_be_forgotten(now))
+  for (key, _) in outdated { @rulings.remove(key) }
+
+  outdated.size
 }
 
 pub fn State.ruling(self, county: County, warning: Warning) -> Ruling? {

@@ -53,3 +53,29 @@ test "a board has only its own counties' warnings, up to the instant at which th
     == Map.of_pairs([(("adam", flood), at(60))])
   expect state.board(["adam", "boone", "dane"], at(60)).is_empty()
 }
+
+test "a ruling is forgotten 30 days after it was issued" {
+  var state = State {}
+  state.publish(Bulletin(flood, at(0), :cancel, ["adams", "boone", "clay"]))
+  state.publish(Bulletin(flood, at(1), :cancel, ["dane"]))
+  now = at(30 * 24 * 60)
+  expect state.forget_old_rulings(now - 1us, 9) == 0
+  expect state.forget_old_rulings(now, 2) == 2
+  expect state.forget_old_rulings(now, 2) == 1
+  expect state.rulings.all().keys() == [("dane", flood)]
+}
+
+// No command makes these edits.
+test "the store refuses to go back to an older ruling, or to forget a recent one" {
+  var before = State {}
+  before.publish(Bulletin(flood, at(20), :cancel, ["adams"]))
+  var after = copy before, tx = saved_state.fake_tx("", at(30))
+  if each(true, false) {
+    after.rulings.put(("adams", flood), Ruling { issued: at(10), verdict: :until(at(60)) })
+  } else {
+    after.rulings.remove(("adams", flood))
+  }
+
+  saved_state.run_rules(before, after, edit tx)
+  expect tx.broken_rule is not none
+}
