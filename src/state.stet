@@ -20,6 +20,8 @@ pub type State {
   rulings: store.Table<(County, Warning), Ruling, store.InMemory, RulingIndexes> = store.Table(),
 }
 
+pub fn State.new() -> State { State {} }
+
 pub State is store.Tables
 
 pub const database = saved_state.Database<State>.new()
