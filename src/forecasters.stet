@@ -31,7 +31,7 @@ pub fn Forecaster.publish(self, bulletin: Bulletin) -> Text {
       Rejection(reason) => "ERR {reason.name}"
       error.Error(failure) => {
         Log.line("can't save a bulletin from {@name}: {failure}")
-        "ERR down"
+        if failure.status == 507 { "ERR full" } else { "ERR down" }
       }
     }
   }

@@ -1,7 +1,9 @@
 // These tests run the real main on a simulated network, disk and clock.
+import tasks
 import time
 import server/scenarios {
-  checkpoint, close, move_clock, power_loss, send_sigterm, start, stored_rows, wait, write_bytes,
+  checkpoint, close, move_clock, power_loss, send_sigterm, set_disk_fault, start, stored_rows, wait,
+  write_bytes,
 }
 
 with scenarios
@@ -236,5 +238,50 @@ test "old rulings are cleared out, and a late bulletin still revives nothing" {
     expect send("ann", "START flood.watch.1 {at("11:10")} 2027-02-08T11:10:00Z c1")
       == "OK unchanged=c1"
     expect ticker_of("c1") == "NO WARNINGS IN FORCE"
+  })
+}
+
+test "a bulletin that can't be saved is shown to nobody, and warnings still expire" {
+  with_broker(() => {
+    publish("START flood.watch.1 {at("11:00")} {at("12:01")} adams")
+    _ = send("screen", "SUBSCRIBE adams")
+    set_disk_fault(:full)
+    bulletin = "START fire.watch.1 {at("11:00")} {at("15:00")} adams"
+    expect send("ann", bulletin) == "ERR full"
+    wait(1m)
+    expect receive("screen") == ["DROP adams flood.watch.1 expired", all_clear]
+
+    set_disk_fault(:ok)
+    expect send("ann", bulletin) == "OK changed=adams"
+  })
+}
+
+test "whatever fails, an upgrade happens whole or not at all, and a confirmed one is kept" {
+  with_broker(() => {
+    publish("START flood.watch.1 {at("11:00")} {at("15:00")} adams,boone")
+    upgrade = "UPGRADE flood.watch.1 flood.warning.1 {at("11:30")} {at("16:00")} adams,boone"
+    reply = simulate(() => send("ann", upgrade))
+
+    upgraded = "FLOOD WARNING until Jan 9 16:00Z: ADAMS, BOONE"
+    shown = ticker_of("adams,boone")
+    was_dropped = shown == "FLOOD WATCH until Jan 9 15:00Z: ADAMS, BOONE"
+    expect shown == upgraded or (was_dropped and not reply.starts_with("OK"))
+
+    // It's always safe to send a bulletin again.
+    log_in("again")
+    expect send("again", upgrade).starts_with("OK")
+    power_loss()
+    start([])
+    expect ticker_of("adams,boone") == upgraded
+  })
+}
+
+test "a cancellation is remembered after a restart" {
+  with_broker(() => {
+    publish("CANCEL flood.watch.1 {at("11:20")} adams")
+    power_loss()
+    start([])
+    log_in("bo")
+    expect send("bo", "START flood.watch.1 {at("11:00")} {at("15:00")} adams") == "OK late=adams"
   })
 }

@@ -6,6 +6,8 @@ import ./bulletins { Bulletin }
 import ./names { County, Warning }
 import ./rulings { Ruling, merge }
 
+const max_rulings = 250_000
+
 // With `ends`, drawing a board doesn't have to read the county's past warnings.
 data RulingIndexes { ends: store.Index<(County, Moment)>, issued: store.Index<Moment> }
 
@@ -17,7 +19,8 @@ RulingIndexes is store.Indexes<(County, Warning), Ruling> {
 }
 
 pub type State {
-  rulings: store.Table<(County, Warning), Ruling, store.InMemory, RulingIndexes> = store.Table(),
+  rulings: store.Table<(County, Warning), Ruling, store.InMemory, RulingIndexes> =
+    store.Table(max_rows: max_rulings),
 }
 
 pub fn State.new() -> State { State {} }
