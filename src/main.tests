@@ -1,5 +1,6 @@
 // These tests run the real main on a simulated network, disk and clock.
 import tasks
+import tasks
 import time
 import server/scenarios {
   checkpoint, close, move_clock, power_loss, send_sigterm, set_disk_fault, start, stored_rows, wait,
@@ -283,5 +284,55 @@ test "a cancellation is remembered after a restart" {
     start([])
     log_in("bo")
     expect send("bo", "START flood.watch.1 {at("11:00")} {at("15:00")} adams") == "OK late=adams"
+  })
+}
+
+// Returns the warnings that a screen shows once it has read these lines, in alphabetical order.
+fn picture(lines: [Text]) -> List<Text> {
+  var shown = Map<Text, Text>()
+  for line in lines {
+    match line.words().list() {
+      ["SHOW", county, id, until] => shown["{county} {id}"] = until
+      ["DROP", county, id, _] => { expect shown.swap_remove("{county} {id}") is not none }
+      else => { expect line == "OK" or line.starts_with("TICKER ") }
+    }
+  }
+
+  shown.map((key, until) => "{key} {until}").sorted()
+}
+
+test "forecasters publish while screens connect, and every screen ends up the same" {
+  with_broker(() => {
+    requests: List<Text> = [
+      "SUBSCRIBE adams,boone,clay",
+      "START flood.watch.1 {at("11:00")} {at("15:00")} adams,boone,clay",
+      "EXTEND flood.watch.1 {at("11:10")} {at("16:00")} adams,boone,clay",
+      "SUBSCRIBE adams,boone,clay",
+      "CANCEL flood.watch.1 {at("11:20")} adams",
+      "UPGRADE flood.watch.1 flood.warning.1 {at("11:30")} {at("17:00")} boone",
+      "SUBSCRIBE adams,boone,clay",
+    ]
+    for i in [1, 2, 4, 5] { log_in("client-{i}") }
+    replies = simulate(only: [], () => tasks.map_index(7, i => send("client-{i}", requests[i])))
+
+    for i in [0, 3, 6] {
+      expect picture(replies[i].lines().map(line => copy line) + receive("client-{i}"))
+        == ["boone flood.warning.1 {at("17:00")}", "clay flood.watch.1 {at("16:00")}"]
+    }
+  })
+}
+
+test "a screen that stops reading holds up nobody, and then catches up" {
+  with_broker(() => {
+    counties = List.filled_by(1_000, i => "county_{i}").join(",")
+    _ = send("slow", "SUBSCRIBE {counties}")
+    _ = send("quick", "SUBSCRIBE county_7")
+    for minute in 10..15 {
+      publish("EXTEND flood.watch.1 {at("11:{minute}")} {at("15:{minute}")} {counties}")
+      expect picture(receive("quick")) == ["county_7 flood.watch.1 {at("15:{minute}")}"]
+    }
+
+    shown = picture(receive("slow"))
+    expect shown.size == 1_000 and shown.all(warning => warning.ends_with(at("15:14")))
   })
 }
