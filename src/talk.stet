@@ -13,7 +13,7 @@ const clock_check_interval = 1s
 
 pub const options: listener.Options = listener.Options {
   files_per_connection: 0,
-  memory_per_connection: 256 << 10,
+  memory_per_connection: 1 << 20,  // enough for a board of a few thousand warnings
   request_read_timeout: 30s,
   shutdown_timeout: 4s,
 }

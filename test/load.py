@@ -1,0 +1,140 @@
+#!/usr/bin/env python3
+# Runs the built broker on real sockets and a real clock: with many screens, with a full store, and
+# across a kill. The test runner sets PROGRAM and PORT.
+import datetime
+import os
+import secrets
+import socket
+import subprocess
+import time
+
+PORT = int(os.environ["PORT"])
+TOKEN = secrets.token_hex(16)
+MAX_RULINGS = 250_000
+MAX_LINE = 64 << 10
+
+
+def start_broker():
+    broker = subprocess.Popen(
+        [os.environ["PROGRAM"], "--listen", f"127.0.0.1:{PORT}"],
+        env={**os.environ, "FORECASTERS": f"ann:{TOKEN}"},
+        stdout=subprocess.PIPE,
+    )
+    assert broker.stdout.readline().startswith(b"listening"), "the broker didn't start"
+    return broker
+
+
+def from_now(seconds):
+    moment = datetime.datetime.now(datetime.timezone.utc) + datetime.timedelta(seconds=seconds)
+    return moment.isoformat()
+
+
+class Client:
+    def __init__(self, first_line):
+        self.socket = socket.create_connection(("127.0.0.1", PORT), timeout=60)
+        self.input = self.socket.makefile()
+        assert self.ask(first_line) == "OK"
+
+    def ask(self, line):
+        self.socket.sendall(line.encode() + b"\n")
+        return self.input.readline().rstrip("\n")
+
+
+class Screen(Client):
+    def __init__(self, counties):
+        super().__init__("SUBSCRIBE " + ",".join(counties))
+        self.shown = {}
+        self.read_update()
+
+    def read_update(self):
+        for line in self.input:
+            kind, _, rest = line.rstrip("\n").partition(" ")
+            if kind == "TICKER":
+                self.ticker = rest
+                return
+            county, warning, detail = rest.split()
+            if kind == "SHOW":
+                self.shown[county, warning] = detail
+            else:
+                del self.shown[county, warning]
+        raise AssertionError("the broker hung up")
+
+
+def many_screens():
+    """Returns how many rulings it has added."""
+    counties = [f"county_{i}" for i in range(250)]
+    coverages = [counties[i : i + 50] for i in range(200)]
+    screens = [Screen(coverage) for coverage in coverages]
+    forecaster = Client(f"LOGIN {TOKEN}")
+    for i in range(200):
+        area = counties[i : i + 10]
+        reply = forecaster.ask(f"START flood.watch.{i} {from_now(0)} {from_now(3600)} {','.join(area)}")
+        assert reply.startswith("OK changed="), reply
+        reply = forecaster.ask(f"CANCEL flood.watch.{i} {from_now(0)} {area[0]}")
+        assert reply == f"OK changed={area[0]}", reply
+
+    reply = forecaster.ask(f"START fog.advisory.1 {from_now(0)} {from_now(3600)} {','.join(counties)}")
+    assert reply.startswith("OK changed="), reply
+    for screen, coverage in zip(screens, coverages):
+        while "FOG" not in screen.ticker:
+            screen.read_update()
+        newcomer = Screen(coverage)
+        assert (screen.shown, screen.ticker) == (newcomer.shown, newcomer.ticker)
+    return 200 * 10 + 250
+
+
+def expiry():
+    screen = Screen(["adams"])
+    began = time.time()
+    Client(f"LOGIN {TOKEN}").ask(f"START hail.warning.1 {from_now(0)} {from_now(5)} adams")
+    screen.read_update()
+    assert screen.shown
+    screen.read_update()
+    assert not screen.shown and time.time() - began >= 5
+    return 1
+
+
+def fill(room):
+    """Fills the store by the longest lines, and returns counties that cover all that it added."""
+    counties = [f"c{i:04}" for i in range(10_000)]
+    forecaster = Client(f"LOGIN {TOKEN}")
+    for number, done in enumerate(range(0, room, len(counties))):
+        area = ",".join(counties[: room - done])
+        line = f"START wind.watch.{number} {from_now(0)} {from_now(3600 + number)} {area}"
+        assert forecaster.ask(line.ljust(MAX_LINE)) == f"OK changed={area}"
+
+    reply = forecaster.ask(f"START wind.watch.99 {from_now(0)} {from_now(60)} c0000")
+    assert reply == "ERR full", reply
+    return counties
+
+
+def timed(name, work):
+    began = time.time()
+    result = work()
+    print(f"{name}: {time.time() - began:.2f}s")
+    return result
+
+
+broker = start_broker()
+try:
+    room = MAX_RULINGS - timed("200 screens, 401 bulletins", many_screens) - expiry()
+    counties = timed("filling the store", lambda: fill(room))
+    screen = timed("the largest board", lambda: Screen(counties))
+    assert len(screen.shown) == room
+
+    # A warning can still be canceled when the store is full.
+    reply = Client(f"LOGIN {TOKEN}").ask(f"CANCEL wind.watch.0 {from_now(0)} c0001")
+    assert reply == "OK changed=c0001", reply
+    timed("a change to it", screen.read_update)
+    assert len(screen.shown) == room - 1
+
+    broker.kill()
+    broker.wait()
+    broker = timed("restarting", start_broker)
+    newcomer = Screen(counties)
+    assert (screen.shown, screen.ticker) == (newcomer.shown, newcomer.ticker)
+
+    broker.terminate()
+    assert broker.wait(30) == 0
+finally:
+    broker.kill()
