@@ -46,6 +46,12 @@ pub fn Ruling.outranks(self, other: Ruling) -> Bool {
 
 // Returns the ruling that stands once `arriving` has been heard.
 pub fn merge(standing: Ruling?, arriving: Ruling) -> Ruling {
+  claim match standing {
+    some(earlier) if earlier.issued > arriving.issued => result == earlier
+    some(earlier) if earlier.issued == arriving.issued => result == earlier or result == arriving
+    else => result == arriving
+  }
+
   if standing is some(earlier) and not arriving.outranks(earlier) { earlier } else { arriving }
 }
 

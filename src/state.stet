@@ -59,7 +59,14 @@ pub fn State.publish(edit self, bulletin: Bulletin) {
     }
   }
 
-  // **Late bulletins.** What has been canceled or upgraded stays so, unless this bulletin is newer.
+  // **Late bulletins.** Nothing that a newer bulletin ruled is changed, such as an early ending.
+  claim every county: County, warning: Warning {
+    if (old self).ruling(county, warning) is some(newer) and newer.issued > bulletin.issued {
+      @ruling(county, warning) == newer
+    }
+  }
+
+  // What has been canceled or upgraded stays so even in a tie.
   claim every county: County, warning: Warning {
     if (old self).ruling(county, warning) is some(ended)
         and ended.verdict is not :until(_)
@@ -172,4 +179,16 @@ pub spec fn State.in_force_until(self, county: County, warning: Warning, now: Mo
 
 spec fn hear(standing: Ruling?, arriving: Ruling?) -> Ruling? {
   if arriving is some(ruling) { merge(standing, ruling) } else { standing }
+}
+
+pub proof fn arrival_order_makes_no_difference(
+  standing: Ruling?,
+  a: Bulletin,
+  b: Bulletin,
+  county: County,
+  warning: Warning,
+) {
+  spec a_says = a.says(county, warning)
+  spec b_says = b.says(county, warning)
+  claim hear(hear(standing, a_says), b_says) == hear(hear(standing, b_says), a_says)
 }
