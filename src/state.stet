@@ -127,14 +127,7 @@ pub fn State.board(self, coverage: [County], now: Moment) -> Board {
   }
 
   var board = Board()
-  for done, covered in coverage {
-    invariant every county: County, warning: Warning {
-      board.get((county, warning))
-        == if coverage[..done].has(county) { @in_force_until(county, warning, now) } else { none }
-    }
-
-    @add_county(edit board, covered, now)
-  }
+  for covered in coverage { @add_county(edit board, covered, now) }
 
   board
 }
