@@ -1,6 +1,5 @@
 // These tests run the real main on a simulated network, disk and clock.
 import tasks
-import tasks
 import time
 import server/scenarios {
   checkpoint, close, move_clock, power_loss, send_sigterm, set_disk_fault, start, stored_rows, wait,
