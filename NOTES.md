@@ -13,6 +13,18 @@ SPEC.md is a brief, so these were decided without the owner.
 2. A late bulletin never revives something that a newer one ended. The order in which bulletins arrive makes no difference.
 3. A screen that has just connected shows exactly the same warnings as one that was listening all along.
 4. A screen shows every warning in force in its counties and nothing else, and is sent only what changed there.
-5. An upgrade never weakens a warning, and leaves no moment at which a screen shows neither.
+5. An upgrade never weakens a warning, and a screen gets the stronger one before it loses the weaker.
 6. The ticker names each warned county under the right warning and ending time, once.
 7. Only a forecaster can publish, and a bulletin that got `OK` survives a crash.
+
+## Other rules
+- START and EXTEND have the same effect, since either may arrive first. So an EXTEND can start a warning, or bring its end forward.
+- An UPGRADE starts the stronger warning in every county that it names, even one that never had the weaker.
+- A warning is in force from the arrival of its bulletin until just before its ending time. A bulletin that arrives after its own ending time is accepted, and still overrules older ones.
+- Expiry goes by the machine's clock. If that's set back, a warning whose end is ahead again returns to every screen.
+- A screen that reads slowly skips ahead to what's in force, so it may never see a warning that has already ended.
+- To change its counties, a screen reconnects. One that closes its sending side is disconnected.
+- Screens and forecasters may stay silent for any time. Any other client is dropped after a minute of silence.
+- The ticker is in order of level, strongest first, then hazard, then ending time. Counties are in alphabetical order.
+- There's no list of counties or hazards, so a misspelled name is just another name.
+- What a bulletin ruled takes up room until 30 days after it was issued. When the store is full, a bulletin that names any new pair of a warning and a county is refused whole, and the others still work.
