@@ -136,6 +136,61 @@ test "a line that's too long closes the connection" {
   })
 }
 
+const clay_and_clayton = "FLOOD WATCH until Jan 9 15:00Z: CLAY, CLAYTON"
+
+test "neither end of a line that's too long is carried out" {
+  with_broker(() => {
+    publish("START flood.watch.1 {at("11:00")} {at("15:00")} clay,clayton")
+    cancel = "CANCEL flood.watch.1 {at("11:20")} clay"
+    reply = write_bytes("ann", "{cancel.pad_end((64 << 10) + 1)}{cancel}\n", 1s)
+    expect reply.bytes() == "ERR too_long\n" and reply.is_closed()
+    expect ticker_of("clay,clayton") == clay_and_clayton
+  })
+}
+
+type Cut = hang_up | stall | shutdown
+
+test "a bulletin that's cut off changes nothing, even if what's left is a valid one" {
+  with_broker(() => {
+    publish("START flood.watch.1 {at("11:00")} {at("15:00")} clay,clayton")
+    rows = stored_rows("rulings")
+    cancel = "CANCEL flood.watch.1 {at("11:20")} clayton"
+    part = each(cancel.trim_suffix("ton"), cancel, "{cancel}\r")
+    expect write_bytes("ann", part, 1s).bytes().is_empty()
+    match each(Cut.all) {
+      :hang_up => close("ann")
+      :stall => {
+        reply = write_bytes("ann", "", 31s)
+        expect reply.bytes().is_empty() and reply.is_closed()
+      }
+      :shutdown => {
+        send_sigterm()
+        start([])
+      }
+    }
+
+    wait(1s)
+    expect stored_rows("rulings") == rows
+    expect ticker_of("clay,clayton") == clay_and_clayton
+
+    log_in("again")
+    expect send("again", cancel) == "OK changed=clayton"
+  })
+}
+
+test "a bulletin that arrives in pieces is carried out once it's whole" {
+  with_broker(() => {
+    start_line = "START flood.watch.1 {at("11:00")} {at("15:00")} clay,clayton"
+    expect write_bytes("ann", "{start_line}\nCANCEL flood.watch.1 {at("11:20")} clay", 1s).bytes()
+      == "OK changed=clay,clayton\n"
+    wait(20s)
+    expect ticker_of("clay,clayton") == clay_and_clayton
+
+    expect send("ann", "ton") == "OK changed=clayton"
+    expect ticker_of("clay,clayton") == "FLOOD WATCH until Jan 9 15:00Z: CLAY"
+  })
+}
+
 test "a warning is dropped when its time is up, and not before" {
   with_broker(() => {
     publish("START flood.watch.1 {at("11:00")} {at("12:01")} adams,boone")

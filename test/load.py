@@ -39,6 +39,11 @@ class Client:
         self.socket.sendall(line.encode() + b"\n")
         return self.input.readline().rstrip("\n")
 
+    def finish_sending(self):
+        """The broker has to hang up, with nothing more to say."""
+        self.socket.shutdown(socket.SHUT_WR)
+        assert self.input.read() == ""
+
 
 class Screen(Client):
     def __init__(self, counties):
@@ -94,6 +99,20 @@ def expiry():
     return 1
 
 
+def cut_bulletin():
+    """Closes only the sending side, which a simulated client can't do."""
+    forecaster = Client(f"LOGIN {TOKEN}")
+    reply = forecaster.ask(f"START ice.watch.1 {from_now(0)} {from_now(3600)} clay,clayton")
+    assert reply == "OK changed=clay,clayton", reply
+    screen = Screen(["clay", "clayton"])
+
+    forecaster.socket.sendall(f"CANCEL ice.watch.1 {from_now(0)} clay".encode())
+    forecaster.finish_sending()
+    assert Screen(["clay", "clayton"]).shown == screen.shown
+    screen.finish_sending()
+    return 2
+
+
 def fill(room):
     """Fills the store by the longest lines, and returns counties that cover all that it added."""
     counties = [f"c{i:04}" for i in range(10_000)]
@@ -117,7 +136,7 @@ def timed(name, work):
 
 broker = start_broker()
 try:
-    room = MAX_RULINGS - timed("200 screens, 401 bulletins", many_screens) - expiry()
+    room = MAX_RULINGS - timed("200 screens, 401 bulletins", many_screens) - expiry() - cut_bulletin()
     counties = timed("filling the store", lambda: fill(room))
     screen = timed("the largest board", lambda: Screen(counties))
     assert len(screen.shown) == room
