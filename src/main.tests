@@ -2,8 +2,8 @@
 import tasks
 import time
 import server/scenarios {
-  checkpoint, close, move_clock, power_loss, send_sigterm, set_disk_fault, start, stored_rows, wait,
-  write_bytes,
+  checkpoint, close, kill, move_clock, power_loss, send_sigterm, set_disk_fault, start, stored_rows,
+  wait, write_bytes,
 }
 
 with scenarios
@@ -311,16 +311,44 @@ test "a bulletin that can't be saved is shown to nobody, and warnings still expi
   })
 }
 
+test "an upgrade that finds the disk full leaves the weaker warning, even after a crash" {
+  with_broker(() => {
+    publish("START flood.watch.1 {at("11:00")} {at("15:00")} clay,clayton")
+    _ = send("screen", "SUBSCRIBE clay,clayton")
+    set_disk_fault(:full)
+    upgrade = "UPGRADE flood.watch.1 flood.warning.1 {at("11:30")} {at("16:00")} clay,clayton"
+    expect send("ann", upgrade) == "ERR full"
+    expect receive("screen") == []
+
+    set_disk_fault(:ok)
+    wait(1m)
+    expect receive("screen") == []
+    kill()
+    start([])
+    expect ticker_of("clay,clayton") == clay_and_clayton
+  })
+}
+
 test "whatever fails, an upgrade happens whole or not at all, and a confirmed one is kept" {
   with_broker(() => {
     publish("START flood.watch.1 {at("11:00")} {at("15:00")} adams,boone")
     upgrade = "UPGRADE flood.watch.1 flood.warning.1 {at("11:30")} {at("16:00")} adams,boone"
     reply = simulate(() => send("ann", upgrade))
 
+    // If the connection broke during a slow save, a new screen may see the upgrade arrive.
+    tickers = send("screen", "SUBSCRIBE adams,boone")
+      .lines()
+      .filter_map(line => { line.strip_prefix("TICKER ").map(ticker => copy ticker) })
+    watch = "FLOOD WATCH until Jan 9 15:00Z: ADAMS, BOONE"
     upgraded = "FLOOD WARNING until Jan 9 16:00Z: ADAMS, BOONE"
-    shown = ticker_of("adams,boone")
-    was_dropped = shown == "FLOOD WATCH until Jan 9 15:00Z: ADAMS, BOONE"
-    expect shown == upgraded or (was_dropped and not reply.starts_with("OK"))
+    match reply {
+      "OK changed=adams,boone" => { expect tickers == [upgraded] }
+      "ERR full" => { expect tickers == [watch] }
+      else => {
+        expect reply is "ERR down" | ""
+        expect tickers == [watch] or tickers == [upgraded] or tickers == [watch, upgraded]
+      }
+    }
 
     // It's always safe to send a bulletin again.
     log_in("again")

@@ -114,17 +114,45 @@ def cut_bulletin():
 
 
 def fill(room):
-    """Fills the store by the longest lines, and returns counties that cover all that it added."""
+    """Adds that many rulings by the longest lines, and returns counties that cover them all."""
     counties = [f"c{i:04}" for i in range(10_000)]
     forecaster = Client(f"LOGIN {TOKEN}")
     for number, done in enumerate(range(0, room, len(counties))):
         area = ",".join(counties[: room - done])
         line = f"START wind.watch.{number} {from_now(0)} {from_now(3600 + number)} {area}"
         assert forecaster.ask(line.ljust(MAX_LINE)) == f"OK changed={area}"
-
-    reply = forecaster.ask(f"START wind.watch.99 {from_now(0)} {from_now(60)} c0000")
-    assert reply == "ERR full", reply
     return counties
+
+
+def upgrades_at_the_limit():
+    """Needs ice.watch.1 in Clay and Clayton, and takes the store's last free place."""
+    forecaster = Client(f"LOGIN {TOKEN}")
+    screen = Screen(["clay", "clayton"])
+
+    def upgrade(weaker, counties):
+        return forecaster.ask(f"UPGRADE {weaker} ice.warning.1 {from_now(0)} {from_now(3600)} {counties}")
+
+    def expect_refused(reply):
+        assert reply == "ERR full", reply
+        assert Screen(["clay", "clayton"]).shown == screen.shown
+        assert screen.ask("PING") == "PONG", "the screen was sent an update"
+
+    # There's room for the stronger warning in one county, but not in both.
+    expect_refused(upgrade("ice.watch.1", "clay,clayton"))
+
+    # That used up no room.
+    assert upgrade("ice.watch.1", "clay") == "OK changed=clay"
+    screen.read_update()
+    assert set(screen.shown) == {("clay", "ice.warning.1"), ("clayton", "ice.watch.1")}
+
+    # Now it's full, whether the new pair is the stronger warning's, the weaker's or a start's.
+    expect_refused(upgrade("ice.watch.1", "clayton"))
+    expect_refused(upgrade("ice.watch.1", "clay,clayton"))
+    expect_refused(upgrade("ice.watch.2", "clay"))
+    expect_refused(forecaster.ask(f"START ice.watch.2 {from_now(0)} {from_now(60)} clay"))
+
+    # An upgrade that needs no new pair still works.
+    assert upgrade("ice.watch.1", "clay") == "OK changed=clay"
 
 
 def timed(name, work):
@@ -136,8 +164,10 @@ def timed(name, work):
 
 broker = start_broker()
 try:
-    room = MAX_RULINGS - timed("200 screens, 401 bulletins", many_screens) - expiry() - cut_bulletin()
+    used = timed("200 screens, 401 bulletins", many_screens) + expiry() + cut_bulletin()
+    room = MAX_RULINGS - used - 1
     counties = timed("filling the store", lambda: fill(room))
+    upgrades_at_the_limit()
     screen = timed("the largest board", lambda: Screen(counties))
     assert len(screen.shown) == room
 
@@ -152,6 +182,9 @@ try:
     broker = timed("restarting", start_broker)
     newcomer = Screen(counties)
     assert (screen.shown, screen.ticker) == (newcomer.shown, newcomer.ticker)
+
+    # The refused upgrades left nothing on the disk either.
+    assert set(Screen(["clayton"]).shown) == {("clayton", "ice.watch.1")}
 
     broker.terminate()
     assert broker.wait(30) == 0
