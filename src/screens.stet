@@ -10,9 +10,23 @@ pub type Screen {
   pub readonly coverage: List<County>,
   pub readonly board: Board = Board(),
   pub readonly drawn_at: Moment = Moment.epoch(),
+  next_expiry: Moment? = none,  // when the first of the board's warnings ends
+}
+  claim every _, until in @board { @next_expiry is some(first) and first <= until }
+
+pub fn Screen.new(coverage: List<County>) -> Screen {
+  claim result.coverage == coverage and result.board.is_empty()
+
+  Screen { coverage }
 }
 
-pub fn Screen.new(coverage: List<County>) -> Screen { Screen { coverage } }
+// The screen has every warning that's in force in its counties at that time, and nothing else.
+pub spec fn Screen.is_right(self, state: State, now: Moment) -> Bool {
+  every county: County, warning: Warning {
+    @board.get((county, warning))
+      == if @coverage.has(county) { state.in_force_until(county, warning, now) } else { none }
+  }
+}
 
 pub fn Screen.catch_up(edit self, state: State, now: Moment) -> Changes {
   // **Same warnings.** What a screen ends up showing doesn't depend on what it showed before.
@@ -25,21 +39,43 @@ pub fn Screen.catch_up(edit self, state: State, now: Moment) -> Changes {
   claim every key: (County, Warning) { @board.get(key) == result.applied_to(old @board, key) }
   claim @coverage == old @coverage
 
+  // `is_behind` and `time_left` go by this time, and neither asks for another update at once.
+  claim @drawn_at == now and @is_right(state, now) and @time_left(now) > 0s
+
   board = state.board(@coverage, now)
   changes = boards.changes_between(@board, board)
+  @next_expiry = board.values().min()
   @board = board
   @drawn_at = now
   changes
 }
 
 // Returns whether a bulletin has changed this screen's board since it last caught up.
-pub fn Screen.is_behind(self, state: State) -> Bool { state.board(@coverage, @drawn_at) != @board }
+pub fn Screen.is_behind(self, state: State) -> Bool {
+  claim result == not @is_right(state, @drawn_at)
 
-// Returns the time at which the first of the board's warnings ends.
-pub fn Screen.next_expiry(self) -> Moment? {
-  claim every _, until in @board { result is some(first) and first <= until }
+  state.board(@coverage, @drawn_at) != @board
+}
 
-  @board.values().min()
+// Returns how long the board stays right if no bulletin changes it, which is 0s or less once it may
+// be wrong.
+pub fn Screen.time_left(self, now: Moment) -> Duration {
+  // If the clock has been set back, a warning that seemed to be over may be in force after all.
+  if now < @drawn_at { return 0s }
+  if @next_expiry is some(end) { end - now } else { forever }
+}
+
+// **Waking.** For as long as a screen is left alone, it shows what a new one would. That holds
+// whatever has been published since it was drawn, and wherever the clock has been set.
+pub proof fn a_waiting_screen_misses_nothing(
+  screen: Screen,
+  state: State,
+  now: Moment,
+  later: Moment,
+) {
+  require not screen.is_behind(state), 0s <= later - now < screen.time_left(now)
+
+  claim screen.is_right(state, later)
 }
 
 // Returns the lines for the changes that `catch_up` has just found in `state`. Every SHOW comes

@@ -80,17 +80,19 @@ fn catch_up(edit screen: Screen, is_first: Bool = false) -> Text {
 // Returns when a bulletin or the time may have changed the screen's board, and answers its requests
 // meanwhile. Half a line from it doesn't hold up its updates.
 fn wait_until_stale(edit connection: listener.Connection, screen: Screen) {
+  // No wait runs past a warning's end, and the clock is read again at least once a second.
+  claim before listener.Connection.wait_for_more_input_or(_, _, limit, _) {
+    last Clock.now returned now and 0s < limit <= screen.time_left(now) and limit <= 1s
+  }
+
   news = database.watch(state => screen.is_behind(state)) catch e {
     Log.line("can't follow the warnings: {e}")
     fail listener.EndReason.aborted
   }
 
-  expiry = screen.next_expiry()
   while not news.is_due() {
-    // If the clock has been set back, a warning that seemed to be over may be in force after all.
-    now = Clock.now()
-    time_left = if expiry is some(end) { end - now } else { forever }
-    if time_left <= 0s or now < screen.drawn_at { return }
+    time_left = screen.time_left(Clock.now())
+    if time_left <= 0s { return }
 
     connection.mark_idle()
     if listener.is_draining() { fail listener.EndReason.draining }
