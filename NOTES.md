@@ -2,7 +2,7 @@
 
 ## Open questions
 SPEC.md is a brief, so these were decided without the owner.
-- **What makes a bulletin newer?** The issue time that its forecaster wrote in it, and not the order of arrival. At the same instant, an ending beats a start or an extension, and the later of two ending times wins.
+- **What makes a bulletin newer?** The issue time that its forecaster wrote in it, and not the order of arrival. At the same instant, an ending beats a start or an extension, an upgrade beats a cancellation of the weaker warning, and the later of two ending times wins.
 - **May a newer bulletin bring a warning back?** Yes, in the counties that it names. Only a late one can't.
 - **What if an upgrade arrives after a newer bulletin canceled the weaker warning?** The stronger one starts, as it would have if the two had arrived in order. Nobody canceled it, and hiding it would be the worse mistake.
 - **What is stronger?** A higher level, whatever the hazard. To replace a warning with another of the same level, start one and cancel the other.

@@ -1,3 +1,5 @@
+import ./model { Alert, Picture, Place, Time }
+
 // Each row is a county, a warning and its ending time on January 9.
 fn line_of(rows: [(Str, Str, Str)]) -> Text {
   var board = Board()
@@ -40,4 +42,15 @@ test "a time has only the digits that it needs" {
   (clock, shown) =
     each(("00:00:00", "00:00"), ("15:00:10", "15:00:10"), ("15:00:00.25", "15:00:00.250"))
   expect line_of([("adams", "fog.advisory.1", clock)]) == "FOG ADVISORY until Jan 9 {shown}Z: ADAMS"
+}
+
+test "the ticker matches the model's" (rows: List<(Place, Alert, Time)>) {
+  var board = Board(), picture = Picture()
+  for (place, alert, until) in rows {
+    warning = names.parse_warning(alert.id()) else panic("not a warning")
+    board[(place.name, warning)] = time.parse(model.text_of(until)) else panic("not a time")
+    picture[(place, alert)] = until
+  }
+
+  expect line(board) == model.ticker(picture)
 }

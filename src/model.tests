@@ -1,0 +1,191 @@
+// A plain model of the broker, from the lines that forecasters send to the lines that they and the
+// screens read. It keeps every bulletin, and replays them in the order they were issued. It's
+// written from README.md and NOTES.md, and uses none of the broker's code.
+
+// Counties and hazards are in alphabetical order, and levels go from weakest to strongest.
+pub table Place | title: Str {
+  adams         | "ADAMS"
+  clay          | "CLAY"
+  clayton       | "CLAYTON"
+  st_louis      | "ST LOUIS"
+}
+
+pub table Hazard | title: Str {
+  flash_flood    | "FLASH FLOOD"
+  fog            | "FOG"
+  tornado        | "TORNADO"
+}
+
+pub table Level | title: Str {
+  advisory      | "ADVISORY"
+  watch         | "WATCH"
+  warning       | "WARNING"
+  emergency     | "EMERGENCY"
+}
+
+pub type Number = Int where 1 <= it <= 2
+pub data Alert { hazard: Hazard, level: Level, number: Number }
+
+pub fn Alert.id(self) -> Text { "{@hazard.name}.{@level.name}.{@number}" }
+
+// A time is a position in this list. Neither a date's text on the ticker nor the time of day is
+// enough to put them in order. They span less than 30 days, so nothing is forgotten.
+const times: [(Str, Str); 9] = [
+  ("2026-12-29T22:00:00Z", "Dec 29 22:00Z"),
+  ("2026-12-30T09:00:00Z", "Dec 30 09:00Z"),
+  ("2026-12-30T18:30:00Z", "Dec 30 18:30Z"),
+  ("2026-12-31T06:00:00Z", "Dec 31 06:00Z"),
+  ("2026-12-31T23:00:10Z", "Dec 31 23:00:10Z"),
+  ("2027-01-01T00:00:00Z", "Jan 1 00:00Z"),
+  ("2027-01-01T15:00:00Z", "Jan 1 15:00Z"),
+  ("2027-01-09T15:00:00Z", "Jan 9 15:00Z"),
+  ("2027-01-10T06:00:00Z", "Jan 10 06:00Z"),
+]
+
+pub type Time = Int where 0 <= it <= 8
+
+pub fn text_of(time: Time) -> Str { times[time].0 }
+
+// Each run draws a few warnings, and its bulletins name them by position, so that they often meet.
+pub type Cast = [Alert; 3]
+pub type Role = Int where 0 <= it <= 2
+
+pub const latest_issue = 3
+
+pub type Issued = Int where 0 <= it <= latest_issue
+pub type Kind = start | extend | cancel | upgrade(stronger: Role)
+pub data Sent { kind: Kind, role: Role, issued: Issued, until: Time, places: [Place; 2] }
+
+pub fn Sent.line(self, cast: Cast) -> Text {
+  (id, issued, until) = (cast[@role].id(), text_of(@issued), text_of(@until))
+  places = "{@places[0].name},{@places[1].name}"
+  match @kind {
+    :start => "START {id} {issued} {until} {places}"
+    :extend => "EXTEND {id} {issued} {until} {places}"
+    :cancel => "CANCEL {id} {issued} {places}"
+    :upgrade(stronger) => "UPGRADE {id} {cast[stronger].id()} {issued} {until} {places}"
+  }
+}
+
+type Fate = lasts(Time) | canceled | upgraded
+
+// What one bulletin said about one warning in one county.
+data Entry { place: Place, alert: Alert, issued: Time, fate: Fate }
+
+// At the same instant, the last of these has the last word.
+fn Entry.turn(self) -> (Int, Int, Int) {
+  match @fate {
+    :lasts(until) => (@issued, 0, until)
+    :canceled => (@issued, 1, 0)
+    :upgraded => (@issued, 2, 0)
+  }
+}
+
+// The ending time of each warning that a screen shows.
+pub type Picture = Map<(Place, Alert), Time>
+
+pub type Model { cast: Cast, pub now: Time = latest_issue, history: List<Entry> = [] }
+
+pub fn Model.new(cast: Cast) -> Model { Model { cast } }
+
+fn Model.replay(self) -> Map<(Place, Alert), Entry> {
+  var last_words = Map<(Place, Alert), Entry>()
+  for entry in @history.sorted_by(entry => entry.turn()) {
+    last_words[(entry.place, entry.alert)] = entry
+  }
+
+  last_words
+}
+
+pub fn Model.picture(self, coverage: [Place]) -> Picture {
+  var picture = Picture()
+  for key, entry in @replay() {
+    if coverage.has(entry.place) and entry.fate is :lasts(until) and until > @now {
+      picture[key] = until
+    }
+  }
+
+  picture
+}
+
+// Returns the forecaster's reply.
+pub fn Model.publish(edit self, sent: Sent) -> Text {
+  alert = @cast[sent.role]
+  if sent.kind is not :cancel and sent.until <= sent.issued { return "ERR ending" }
+  if sent.kind is :upgrade(stronger) and Int(@cast[stronger].level) <= Int(alert.level) {
+    return "ERR weaker"
+  }
+
+  if sent.issued > @now { return "ERR future" }
+  fates: List<(Alert, Fate)> = match sent.kind {
+    :start | :extend => [(alert, :lasts(sent.until))]
+    :cancel => [(alert, :canceled)]
+    :upgrade(stronger) => [(alert, :upgraded), (@cast[stronger], :lasts(sent.until))]
+  }
+
+  var changed = List<Text>(), unchanged = List<Text>(), late = List<Text>()
+  for place in Place.all.filter(place => sent.places.has(place)) {
+    before = @picture([place])
+    entries = fates.map(((named, fate)) => Entry { place, alert: named, issued: sent.issued, fate })
+    @history.extend(entries)
+    if entries.any(entry => @replay()[(place, entry.alert)] != entry) {
+      late.push(place.name)
+    } else if @picture([place]) != before {
+      changed.push(place.name)
+    } else {
+      unchanged.push(place.name)
+    }
+  }
+
+  "OK{part("changed", changed)}{part("unchanged", unchanged)}{part("late", late)}"
+}
+
+fn part(word: Str, places: [Text]) -> Text {
+  if places.is_empty() { "" } else { " {word}={places.join(",")}" }
+}
+
+// Checks all the lines of an update, for a screen that showed `before`.
+pub fn Model.expect_update(self, coverage: [Place], before: Picture, lines: [Text]) {
+  after = @picture(coverage)
+  var shows = List<Text>(), drops = List<Text>()
+  for (place, alert), until in after {
+    if before.get((place, alert)) == until { continue }
+    shows.push("SHOW {place.name} {alert.id()} {text_of(until)}")
+  }
+
+  for (place, alert), _ in before {
+    if after.has((place, alert)) { continue }
+    reason = match @replay()[(place, alert)].fate {
+      :lasts(_) => "expired"
+      :canceled => "canceled"
+      :upgraded => "upgraded"
+    }
+
+    drops.push("DROP {place.name} {alert.id()} {reason}")
+  }
+
+  // Every SHOW comes before any DROP. README.md promises no order among either.
+  expect lines.size == shows.size + drops.size + 1
+  expect lines[..shows.size].sorted() == shows.sorted()
+  expect lines[shows.size..lines.size - 1].sorted() == drops.sorted()
+  expect lines.last() == "TICKER {ticker(after)}"
+}
+
+pub fn ticker(picture: Picture) -> Text {
+  var groups = List<Text>()
+  for level in Level.all.reversed() {
+    for hazard in Hazard.all {
+      for time in 0..=8 {
+        places = Place.all.filter(place => picture.any(((warned, alert), until) => {
+          warned == place and alert.level == level and alert.hazard == hazard and until == time
+        }))
+
+        if places.is_empty() { continue }
+        titles = places.map(place => place.title).join(", ")
+        groups.push("{hazard.title} {level.title} until {times[time].1}: {titles}")
+      }
+    }
+  }
+
+  if groups.is_empty() { "NO WARNINGS IN FORCE" } else { groups.join(" | ") }
+}
