@@ -5,6 +5,7 @@ import server/scenarios {
   checkpoint, close, kill, move_clock, power_loss, send_sigterm, set_disk_fault, start, stored_rows,
   wait, write_bytes,
 }
+import ./model { Cast, Model, Picture, Place, Sent, Time }
 
 with scenarios
 
@@ -416,5 +417,64 @@ test "a screen that stops reading holds up nobody, and then catches up" {
 
     shown = picture(receive("slow"))
     expect shown.size == 1_000 and shown.all(warning => warning.ends_with(at("15:14")))
+  })
+}
+
+type Step = send(Sent) | set_clock(Time) | cut_power
+type Steps = List<Step> where it.size <= 30
+
+const channels: List<(Text, List<Place>)> = [
+  ("north", [:adams, :clay, :st_louis]),
+  ("south", [:clayton, :st_louis]),
+]
+
+fn set_clock(to: Time) {
+  move_clock((time.parse(model.text_of(to)) else panic("not a time")) - clock_now())
+}
+
+fn subscribe(connection: Str, coverage: [Place], plain: Model) {
+  reply = send(connection, "SUBSCRIBE {coverage.map(place => place.name).join(",")}")
+  lines = reply.lines().map(line => copy line)
+  expect lines.first() == "OK"
+  plain.expect_update(coverage, Picture(), lines[1..])
+}
+
+test "the running broker matches the model, and wakes a screen just when its board changes" (
+  cast: Cast,
+  steps: Steps,
+) {
+  with_broker(() => {
+    var plain = Model(cast)
+    set_clock(plain.now)
+    for (name, coverage) in channels { subscribe(name, coverage, plain) }
+
+    for step in steps {
+      before = copy plain
+      match step {
+        :send(sent) => { expect send("ann", sent.line(cast)) == plain.publish(sent) }
+        :set_clock(to) => {
+          plain.now = to
+          set_clock(to)
+          wait(1s)
+        }
+        :cut_power => {
+          power_loss()
+          for connection in ["ann", "north", "south"] { close(connection) }
+          start([])
+          log_in("ann")
+          for (name, coverage) in channels { subscribe(name, coverage, plain) }
+        }
+      }
+
+      for (name, coverage) in channels {
+        if plain.picture(coverage) == before.picture(coverage) {
+          expect receive(name) == []
+        } else {
+          plain.expect_update(coverage, before.picture(coverage), receive(name))
+        }
+      }
+    }
+
+    subscribe("newcomer", Place.all, plain)
   })
 }
