@@ -1,10 +1,10 @@
 // What a subscriber has been told so far. A new screen starts from an empty board, and catches up
 // in the same way as one that has been listening all along.
-import time
 import ./boards { Board, Changes }
 import ./names { County, Warning }
 import ./state { State }
 import ./ticker
+import ./updates
 
 pub type Screen {
   pub readonly coverage: List<County>,
@@ -38,6 +38,7 @@ pub fn Screen.catch_up(edit self, state: State, now: Moment) -> Changes {
   // The next changes start from what the screen really shows.
   claim every key: (County, Warning) { @board.get(key) == result.applied_to(old @board, key) }
   claim @coverage == old @coverage
+  claim result.is_empty() == (@board == old @board)
 
   // `is_behind` and `time_left` go by this time, and neither asks for another update at once.
   claim @drawn_at == now and @is_right(state, now) and @time_left(now) > 0s
@@ -78,27 +79,11 @@ pub proof fn a_waiting_screen_misses_nothing(
   claim screen.is_right(state, later)
 }
 
-// Returns the lines for the changes that `catch_up` has just found in `state`. Every SHOW comes
-// before any DROP, so that an upgrade leaves no gap even on a screen that draws each line at once.
+// Returns the text for the changes that `catch_up` has just found in `state`.
 pub fn Screen.update(self, changes: Changes, state: State) -> Text {
-  var lines = ""
-  for (county, warning) in changes.shown.keys().sorted() {
-    until = changes.shown[(county, warning)]
-    lines.add("SHOW {county} {warning.id()} {time.format(until).replace(".000Z", "Z")}\n")
-  }
+  var text = ""
+  for line in updates.lines_for(changes, state) { text.add("{line.text()}\n") }
 
-  for (county, warning) in changes.dropped.sorted() {
-    lines.add("DROP {county} {warning.id()} {why_dropped(state, county, warning)}\n")
-  }
-
-  lines.add("TICKER {ticker.line(@board)}\n")
-  lines
-}
-
-fn why_dropped(state: State, county: County, warning: Warning) -> Str {
-  match state.ruling(county, warning)?.verdict {
-    some(:canceled) => "canceled"
-    some(:upgraded) => "upgraded"
-    some(:until(_)) | none => "expired"
-  }
+  text.add("TICKER {ticker.line(@board)}\n")
+  text
 }

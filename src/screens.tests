@@ -1,4 +1,5 @@
 // Compares the rules with the model in model.tests, with a screen that reads only now and then.
+import time
 import ./model { Cast, Model, Picture, Place, Sent, Time }
 import ./protocol
 import ./receipts

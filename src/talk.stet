@@ -72,6 +72,9 @@ fn follow(edit connection: listener.Connection, take screen: Screen) {
 
 // Returns the lines to send, which may be none at all.
 fn catch_up(edit screen: Screen, is_first: Bool = false) -> Text {
+  // After its first update, a screen gets one exactly when its board has changed.
+  claim result.is_empty() == (not is_first and screen.board == old screen.board)
+
   state = database.state()
   changes = screen.catch_up(state, Clock.now())
   if changes.is_empty() and not is_first { "" } else { screen.update(changes, state) }
