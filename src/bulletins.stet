@@ -46,6 +46,14 @@ pub fn Bulletin.is_from_future(self, now: Moment) -> Bool { @issued > now + max_
 
 // What this bulletin rules in each of its counties.
 pub fn Bulletin.rulings(self) -> List<(Warning, Ruling)> {
+  claim every county in @counties {
+    every pair in result { @says(county, pair.0) == pair.1 }
+  }
+
+  claim every county: County, warning: Warning {
+    if @says(county, warning) is some(ruling) { result.has((warning, ruling)) }
+  }
+
   issued = @issued
   match @action {
     :in_force(until) => [(@warning, Ruling { issued, verdict: :until(until) })]

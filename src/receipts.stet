@@ -1,7 +1,7 @@
 // Tells a forecaster what a bulletin did in each county, so that one that was late, or that
 // canceled the wrong number, doesn't pass for a success.
 import ./bulletins { Bulletin }
-import ./names { County }
+import ./names { County, Warning }
 import ./rulings { merge }
 import ./state { State }
 
@@ -24,6 +24,16 @@ pub fn receipt(before: State, bulletin: Bulletin, now: Moment) -> Text {
 }
 
 fn effect_in(county: County, before: State, bulletin: Bulletin, now: Moment) -> Effect {
+  spec made = bulletin.rulings()
+  claim (result is :late) == made.any(
+    ((warning, arriving)) => merge(before.ruling(county, warning), arriving) != arriving
+  )
+  claim result is :late
+    or (result is :changed) == made.any(
+      ((warning, arriving)) => before.in_force_until(county, warning, now)
+        != arriving.in_force_until(now)
+    )
+
   var effect = Effect.unchanged
   for (warning, arriving) in bulletin.rulings() {
     standing = before.ruling(county, warning)
@@ -32,4 +42,36 @@ fn effect_in(county: County, before: State, bulletin: Bulletin, now: Moment) -> 
   }
 
   effect
+}
+
+// **The reply is true.** It's worked out beforehand, so this compares it with what publishing does.
+// Nothing calls it.
+pub fn effect_is_what_happens(
+  edit state: State,
+  bulletin: Bulletin,
+  county: County,
+  now: Moment,
+) -> ProofOnly<Bool> {
+  claim result
+
+  if not bulletin.counties.has(county) { return proof_only(true) }
+  before = copy state
+  effect = effect_in(county, before, bulletin, now)
+  state.publish(bulletin)
+
+  spec stands_whole = every warning: Warning {
+    if bulletin.says(county, warning) is some(ruling) { state.ruling(county, warning) == ruling }
+  }
+
+  spec is_as_it_was = every warning: Warning {
+    state.in_force_until(county, warning, now) == before.in_force_until(county, warning, now)
+  }
+
+  proof_only(
+    match effect {
+      :changed => stands_whole and not is_as_it_was
+      :unchanged => stands_whole and is_as_it_was
+      :late => not stands_whole
+    }
+  )
 }
