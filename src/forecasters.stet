@@ -4,15 +4,19 @@ import net
 import server/auth_throttle
 import server/config
 import server/rules
+import server/saved_state
 import ./bulletins { Bulletin }
 import ./receipts
 import ./rejection { Rejection }
-import ./state { database }
+import ./state { State, database }
 
 // Only `log_in` can make one of these.
 pub type Forecaster { name: Text }
 
 pub fn log_in(socket: net.Conn, token: Str, tokens: config.Tokens) -> Forecaster? {
+  // A right token is always accepted, and no other.
+  claim (result is not none) == (auth_throttle.verify_token_text returned :valid(_))
+
   match auth_throttle.verify_token_text(socket, token, tokens) {
     :valid(name) => Forecaster { name }
     :invalid | :try_later => none
@@ -21,7 +25,18 @@ pub fn log_in(socket: net.Conn, token: Str, tokens: config.Tokens) -> Forecaster
 
 // Returns the reply, once the bulletin is on disk.
 pub fn Forecaster.publish(self, bulletin: Bulletin) -> Text {
+  // **OK means saved.** The whole bulletin is one change, and the store has confirmed it.
+  claim saved_state.Database.change.calls.size == 1
+  claim if result.starts_with("OK") { saved_state.Database.change returned _ }
+
   database.change(rules.no_caller(), (state, tx) => {
+    claim if succeeds {
+      any State.publish(_, published) returned _ { published == bulletin }
+    }
+
+    // A bulletin is only refused here if it's dated more than a minute ahead.
+    claim succeeds == (bulletin.issued <= tx.now + 1m)
+
     if bulletin.is_from_future(tx.now) { fail Rejection.future }
     reply = receipts.receipt(state, bulletin, tx.now)
     state.publish(bulletin)

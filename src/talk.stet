@@ -1,5 +1,6 @@
 // Handles one connection: it reads each line, carries it out, and sends the reply.
 import net
+import server/auth_throttle
 import server/config
 import server/listener
 import ./forecasters { Forecaster }
@@ -19,8 +20,27 @@ pub const options: listener.Options = listener.Options {
 }
 
 pub fn handle_connection(edit connection: listener.Connection, tokens: config.Tokens) {
+  // **Only a forecaster.** The last token that was checked on this connection was a right one.
+  claim before Forecaster.publish(_, _) {
+    last auth_throttle.verify_token_text(_, _, _) returned :valid(_)
+  }
+
+  // It was this client's token that was checked, and against the forecasters' own.
+  claim before auth_throttle.verify_token_text(_, token, known) {
+    last read_request returned some(:login(sent)) and sent == token and identical(known, tokens)
+  }
+
+  // What's published is the request that has just been read.
+  claim before Forecaster.publish(_, bulletin) {
+    last read_request returned some(:publish(requested)) and requested == bulletin
+  }
+
   var forecaster: Forecaster? = none
   loop {
+    invariant if forecaster is not none {
+      last auth_throttle.verify_token_text(_, _, _) returned :valid(_)
+    }
+
     connection.mark_idle()  // A shutdown doesn't wait for a connection that is between requests.
     match read_request(edit connection) else continue {
       :login(token) => {
@@ -41,6 +61,14 @@ pub fn handle_connection(edit connection: listener.Connection, tokens: config.To
 
 // Returns none if the request was malformed, and has been refused.
 fn read_request(edit connection: listener.Connection) -> Request? {
+  // **Whole lines.** A request is everything up to a line ending, and never a line that's cut off.
+  claim if succeeds and result is some(request) {
+    last listener.Connection.read_line returned line
+      and connection.consumed
+        == old connection.consumed + line + listener.line_ending(connection.had_crlf)
+      and protocol.parse(line) == request
+  }
+
   line = connection.read_line(max_line_size)
   protocol.parse(line) catch reason {
     // The client may be speaking another protocol, so its later lines mustn't run as commands.
