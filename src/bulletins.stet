@@ -33,6 +33,20 @@ pub fn Bulletin.new(
   action: Action,
   counties: List<County>,
 ) -> Bulletin {
+  // A bulletin is refused for just these reasons, and is otherwise taken as it was written.
+  claim succeeds == match action {
+    :in_force(until) => 0s < until - issued <= 24h * 30
+    :cancel => true
+    :upgrade(stronger, until) => 0s < until - issued <= 24h * 30 and stronger.level > warning.level
+  }
+
+  claim if succeeds {
+    result.warning == warning
+      and result.issued == issued
+      and result.action == action
+      and result.counties == counties
+  }
+
   if action.until() is some(until) and not (issued < until <= issued + max_duration) {
     fail Rejection.ending
   }

@@ -39,6 +39,21 @@ fn parse_time(word: Str) -> Moment { time.parse(word) else fail Rejection.time }
 
 // Returns the counties in alphabetical order, each once.
 fn parse_counties(word: Str) -> List<County> {
+  // **Counties.** They're exactly the ones that were written, so `clayton` is never read as `clay`.
+  spec written = word.split(',').list()
+  claim succeeds == written.all(name => names.parse_name(name) is not none)
+  claim if succeeds {
+    every name in written {
+      any county in result { county == name.lower_ascii() }
+    }
+  }
+
+  claim if succeeds {
+    every county in result {
+      any name in written { county == name.lower_ascii() }
+    }
+  }
+
   var counties = List<County>()
   for name in word.split(',') {
     counties.push(names.parse_name(name) else fail Rejection.county)

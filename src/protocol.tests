@@ -30,3 +30,33 @@ expect parse(
 
 expect parse("START flood.watch.1 {noon} 2027-02-08T12:00:00Z adams") is :publish(_)
 expect parse("START flood.watch.1 {noon} 2027-02-08T12:00:01Z adams") fails :ending
+
+expect parse(concat(["PING ", [u8(0xff)]])) fails :command
+expect parse("CANCEL flood.watch.{"9".repeat(19)} {noon} adams") fails :warning
+
+expect parse(
+  "CANCEL flood.watch.1 {each("2027-02-29T12:00:00Z", "2027-01-09T12:00:00")} adams"
+) fails :time
+
+expect parse("SUBSCRIBE adams, boone") fails :args
+
+// Bulletins are ordered by the instant, and not by how it's written.
+expect parse(
+  "CANCEL flood.watch.1 {each("2027-01-09T06:00:00-06:00", "2027-01-10T01:00:00.000+13:00")} adams"
+) == parse("CANCEL flood.watch.1 {noon} adams")
+
+test "a bulletin reads back as it was written, in any case" (
+  warning: Warning,
+  county: County,
+  is_upper: Bool,
+) {
+  words = "{warning.id()} {noon} {county}"
+  line = "CANCEL {if is_upper { words.upper_ascii() } else { words }}"
+  if warning.number < 0 {
+    expect parse(line) fails :warning
+  } else {
+    expect parse(line) is :publish(bulletin)
+      and bulletin.warning == warning
+      and bulletin.counties == [county]
+  }
+}

@@ -35,6 +35,13 @@ pub proof fn forgetting_revives_nothing(
 // Ties are broken by what the rulings say, since the order of arrival mustn't matter.
 pub fn Ruling.outranks(self, other: Ruling) -> Bool {
   claim if @issued != other.issued { result == (@issued > other.issued) }
+  claim if @issued == other.issued {
+    result == match @verdict {
+      :until(end) => other.verdict is :until(other_end) and end > other_end
+      :canceled => other.verdict is :until(_)
+      :upgraded => other.verdict is not :upgraded
+    }
+  }
 
   if @issued != other.issued { return @issued > other.issued }
   match (@verdict, other.verdict) {

@@ -52,6 +52,21 @@ pub fn State.publish(edit self, bulletin: Bulletin) {
       == hear((old self).ruling(county, warning), bulletin.says(county, warning))
   }
 
+  // **Taking effect.** A bulletin decides wherever it's the newest, so a cancellation does cancel.
+  claim every county: County, warning: Warning {
+    if bulletin.says(county, warning) is some(ruling) {
+      @ruling(county, warning) == ruling
+        or ((old self).ruling(county, warning) is some(newer) and newer.issued >= bulletin.issued)
+    }
+  }
+
+  // **Other warnings.** No warning is touched unless the bulletin names it.
+  claim every county: County, warning: Warning {
+    @ruling(county, warning) == (old self).ruling(county, warning)
+      or warning == bulletin.warning
+      or (bulletin.action is :upgrade(stronger, _) and warning == stronger)
+  }
+
   // **Other counties.** A bulletin changes nothing in a county that it doesn't name.
   claim every county: County, warning: Warning {
     if not bulletin.counties.has(county) {

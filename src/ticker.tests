@@ -54,3 +54,11 @@ test "the ticker matches the model's" (rows: List<(Place, Alert, Time)>) {
 
   expect line(board) == model.ticker(picture)
 }
+
+test "an ending time has its own month and day" {
+  months = "Jan Feb Mar Apr May Jun Jul Aug Sep Oct Nov Dec".words().list()
+  (month, day) = (each(1..=12), each(1, 10, 29))
+  until = time.parse("2028-{month.zero_pad(2)}-{day.zero_pad(2)}T23:59:59.999999Z")
+    else panic("not a time")
+  expect short_time(until) == "{months[month - 1]} {day} 23:59:59.999999Z"
+}
