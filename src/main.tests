@@ -355,6 +355,37 @@ test "old rulings are cleared out, and a late bulletin still revives nothing" {
   })
 }
 
+test "old rulings that couldn't be cleared out are tried again, and recent ones are kept" {
+  with_broker(() => {
+    publish("CANCEL flood.watch.1 {at("11:00")} adams")
+    publish("START fire.watch.1 {at("12:00")} 2027-02-08T12:00:00Z adams")
+    move_clock(24h * 30 - 1h)
+    set_disk_fault(:full)
+    since = checkpoint()
+    wait(10m)
+    expect since.was_logged("can't remove old rulings") and stored_rows("rulings").size == 2
+
+    set_disk_fault(:ok)
+    wait(10m)
+    expect stored_rows("rulings").size == 1
+    expect ticker_of("adams") == "FIRE WATCH until Feb 8 12:00Z: ADAMS"
+  })
+}
+
+test "nobody hears of a bulletin until it's on disk" {
+  with_broker(() => {
+    _ = send("screen", "SUBSCRIBE adams")
+    set_disk_fault(:slow(4s))
+    bulletin = "START flood.watch.1 {at("11:00")} {at("15:00")} adams"
+    expect write_bytes("ann", "{bulletin}\n", 1s).bytes().is_empty()
+    expect receive("screen") == [] and ticker_of("adams") == "NO WARNINGS IN FORCE"
+
+    wait(10s)
+    expect receive("ann") == ["OK changed=adams"]
+    expect picture(receive("screen")) == ["adams flood.watch.1 {at("15:00")}"]
+  })
+}
+
 test "a bulletin that can't be saved is shown to nobody, and warnings still expire" {
   with_broker(() => {
     publish("START flood.watch.1 {at("11:00")} {at("12:01")} adams")
@@ -442,6 +473,25 @@ fn picture(lines: [Text]) -> List<Text> {
   shown.map((key, until) => "{key} {until}").sorted()
 }
 
+test "whatever fails, a screen that's still connected ends up the same as a new one" {
+  with_broker(() => {
+    publish("START flood.watch.1 {at("11:00")} {at("15:00")} adams,boone")
+    first = send("old", "SUBSCRIBE adams,boone")
+    log_in("bo")
+    simulate(() => {
+      _ = send("ann", "UPGRADE flood.watch.1 flood.warning.1 {at("11:30")} {at("16:00")} adams")
+      _ = send("bo", "CANCEL flood.watch.1 {at("11:40")} boone")
+    })
+
+    wait(1m)
+    rest = write_bytes("old", "", 1s)
+    if rest.is_closed() { return }
+    heard = "{first}\n{rest.bytes().utf8_lossy()}".lines().map(line => copy line)
+    fresh = send("new", "SUBSCRIBE adams,boone").lines().map(line => copy line)
+    expect picture(heard) == picture(fresh) and heard.last() == fresh.last()
+  })
+}
+
 test "forecasters publish while screens connect, and every screen ends up the same" {
   with_broker(() => {
     requests: List<Text> = [
@@ -463,6 +513,15 @@ test "forecasters publish while screens connect, and every screen ends up the sa
   })
 }
 
+test "when forecasters send the same bulletin at once, just one is told that it changed anything" {
+  with_broker(() => {
+    for i in 0..3 { log_in("client-{i}") }
+    bulletin = "START flood.watch.1 {at("11:00")} {at("15:00")} adams"
+    replies = simulate(only: [], () => tasks.map_index(3, i => send("client-{i}", bulletin)))
+    expect replies.sorted() == ["OK changed=adams", "OK unchanged=adams", "OK unchanged=adams"]
+  })
+}
+
 test "a screen that stops reading holds up nobody, and then catches up" {
   with_broker(() => {
     counties = List.filled_by(1_000, i => "county_{i}").join(",")
@@ -475,6 +534,16 @@ test "a screen that stops reading holds up nobody, and then catches up" {
 
     shown = picture(receive("slow"))
     expect shown.size == 1_000 and shown.all(warning => warning.ends_with(at("15:14")))
+  })
+}
+
+test "a screen that leaves an update unread for a minute is disconnected, and not left out of date" {
+  with_broker(() => {
+    counties = List.filled_by(3_000, i => "county_{i}").join(",")
+    _ = send("stuck", "SUBSCRIBE {counties}")
+    publish("START flood.watch.1 {at("11:00")} {at("15:00")} {counties}")
+    wait(61s)
+    expect write_bytes("stuck", "", 1s).is_closed()
   })
 }
 
