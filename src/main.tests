@@ -217,6 +217,15 @@ test "a late extension doesn't revive a warning that a newer bulletin cut short"
   })
 }
 
+test "an upgrade whose stronger warning is already over still ends the weaker" {
+  with_broker(() => {
+    publish("START flood.watch.1 {at("11:00")} {at("15:00")} adams")
+    _ = send("screen", "SUBSCRIBE adams")
+    publish("UPGRADE flood.watch.1 flood.warning.1 {at("11:10")} {at("11:30")} adams")
+    expect receive("screen") == ["DROP adams flood.watch.1 upgraded", all_clear]
+  })
+}
+
 test "old and new screens agree after the clock is set forward or back" {
   with_broker(() => {
     publish("START flood.watch.1 {at("11:00")} {at("15:00")} adams")
@@ -416,6 +425,13 @@ test "an upgrade that finds the disk full leaves the weaker warning, even after 
     kill()
     start([])
     expect ticker_of("clay,clayton") == clay_and_clayton
+  })
+}
+
+test "a bulletin that may have been saved gets down, and not a refusal" {
+  with_broker(() => {
+    set_disk_fault(:error)
+    expect send("ann", "START flood.watch.1 {at("11:00")} {at("15:00")} adams") == "ERR down"
   })
 }
 

@@ -91,6 +91,15 @@ fn hang_up(edit connection: listener.Connection, reason: Rejection) -> never {
 // Keeps a screen up to date until its connection ends. A slow one skips ahead to what's in force
 // now, so nothing queues up for it and it holds up nobody else.
 fn follow(edit connection: listener.Connection, take screen: Screen) {
+  // **Nothing is left unsent.** A screen only waits once it has been sent its latest update.
+  claim before wait_until_stale(_, _) {
+    last catch_up returned update
+      and last listener.Connection.send(_, sent) returned _
+      and sent.ends_with(update)
+  }
+
+  claim before wait_until_stale(_, _) { catch_up.calls.size == wait_until_stale.calls.size + 1 }
+
   connection.send("OK\n{catch_up(edit screen, is_first: true)}")
   loop {
     wait_until_stale(edit connection, screen)
