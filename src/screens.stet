@@ -82,7 +82,7 @@ pub proof fn a_waiting_screen_misses_nothing(
 // Returns the text for the changes that `catch_up` has just found in `state`.
 pub fn Screen.update(self, changes: Changes, state: State) -> Text {
   var text = ""
-  for line in updates.lines_for(changes, state) { text.add("{line.text()}\n") }
+  for line in updates.lines_for(changes, state) { line.add_to(edit text) }
 
   text.add("TICKER {ticker.line(@board)}\n")
   text

@@ -27,9 +27,9 @@ pub fn lines_for(changes: Changes, state: State) -> List<Line> {
     every i in 0..j { not (result[i] is :drop(_, _) and result[j] is :show(_, _)) }
   }
 
-  shows = changes.shown.keys().sorted().map(key => Line.show(key, changes.shown[key]))
-  drops = changes.dropped.sorted().map(key => Line.drop(key, why_dropped(state, key)))
-  shows + drops
+  var lines = changes.shown.keys().sorted().map(key => Line.show(key, changes.shown[key]))
+  lines.append(changes.dropped.sorted().map(key => Line.drop(key, why_dropped(state, key))))
+  lines
 }
 
 // **No gap.** By the time that a screen is told to drop anything, it has every warning that it
@@ -61,10 +61,10 @@ fn why_dropped(state: State, key: (County, Warning)) -> Reason {
   }
 }
 
-pub fn Line.text(self) -> Text {
+pub fn Line.add_to(self, edit text: Text) {
   match self {
     :show((county, warning), until) =>
-      "SHOW {county} {warning.id()} {time.format(until).replace(".000Z", "Z")}"
-    :drop((county, warning), reason) => "DROP {county} {warning.id()} {reason.name}"
+      text.add("SHOW {county} {warning.id()} {time.format(until).replace(".000Z", "Z")}\n")
+    :drop((county, warning), reason) => text.add("DROP {county} {warning.id()} {reason.name}\n")
   }
 }
