@@ -3,11 +3,12 @@ import net
 import server/auth_throttle
 import server/config
 import server/listener
+import server/saved_state
 import ./forecasters { Forecaster }
 import ./protocol { Request, max_line_size }
 import ./rejection { Rejection }
 import ./screens { Screen }
-import ./state { database }
+import ./state { State, database }
 
 // How soon a screen notices that the machine's clock has been set.
 const clock_check_interval = 1s
@@ -109,6 +110,12 @@ fn follow(edit connection: listener.Connection, take screen: Screen) {
 
 // Returns the lines to send, which may be none at all.
 fn catch_up(edit screen: Screen, is_first: Bool = false) -> Text {
+  // The board is drawn from what's saved, at the present time.
+  claim last saved_state.Database<State>.state(_) returned saved
+    and last Clock.now returned now
+    and screen.drawn_at == now
+    and screen.is_right(saved, now)
+
   // After its first update, a screen gets one exactly when its board has changed.
   claim result.is_empty() == (not is_first and screen.board == old screen.board)
 
