@@ -5,6 +5,7 @@ SPEC.md is a brief, so these were decided without the owner.
 - **What makes a bulletin newer?** The issue time that its forecaster wrote in it, and not the order of arrival. At the same instant, an ending beats a start or an extension, an upgrade beats a cancellation of the weaker warning, and the later of two ending times wins.
 - **May a newer bulletin bring a warning back?** Yes, in the counties that it names. Only a late one can't.
 - **What if an upgrade arrives after a newer bulletin canceled the weaker warning?** The stronger one starts, as it would have if the two had arrived in order. Nobody canceled it, and hiding it would be the worse mistake.
+- **What if an upgrade arrives when its stronger warning is already over, or was canceled by a newer bulletin?** It still ends the weaker one, as it would have if it had arrived on time. So a screen gets `DROP … upgraded` with no SHOW, since there's no stronger warning left for rule 5 to show.
 - **What is stronger?** A higher level, whatever the hazard. To replace a warning with another of the same level, start one and cancel the other.
 - **What is "the same warning" on the ticker?** The same hazard and level. Viewers don't see a warning's number, so two groups that differed only by it would read as a repeat.
 
@@ -21,10 +22,12 @@ SPEC.md is a brief, so these were decided without the owner.
 - START and EXTEND have the same effect, since either may arrive first. So an EXTEND can start a warning, or bring its end forward.
 - An UPGRADE starts the stronger warning in every county that it names, even one that never had the weaker.
 - A warning is in force from the arrival of its bulletin until just before its ending time. A bulletin that arrives after its own ending time is accepted, and still overrules older ones.
-- Expiry goes by the machine's clock. If that's set back, a warning whose end is ahead again returns to every screen.
-- A screen that reads slowly skips ahead to what's in force, so it may never see a warning that has already ended.
+- Expiry goes by the machine's clock. If that's set back, a warning whose end is ahead again returns to every screen, unless the clock had reached 30 days after its bulletin and it has been forgotten.
+- A screen that reads slowly skips ahead to what's in force, so it may never see a warning that has already ended. One that holds up an update for a minute by not reading is disconnected.
 - To change its counties, a screen reconnects. One that closes its sending side is disconnected.
 - Screens and forecasters may stay silent for any time. Any other client is dropped after a minute of silence.
+- A request only counts once its line ending has arrived. A client that leaves a line unfinished for 30 seconds, and is sent nothing meanwhile, is dropped, and a line that's cut off changes nothing and gets no reply.
+- A wrong token ends the connection, even one that had logged in. Other people's wrong guesses don't lock a forecaster out.
 - The ticker is in order of level, strongest first, then hazard, then ending time. Counties are in alphabetical order.
 - There's no list of counties or hazards, so a misspelled name is just another name.
 - What a bulletin ruled takes up room until 30 days after it was issued. When the store is full, a bulletin that names any new pair of a warning and a county is refused whole, and the others still work.

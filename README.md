@@ -62,16 +62,39 @@ A refused request gets `ERR` and a word, and changes nothing. src/rejection.stet
 The broker hangs up after `command`, `token`, `login`, `too_long` and `busy`.
 
 ## What's proved
-These take the word of the library's store for how its tables work.
-- A bulletin changes nothing in a county that it doesn't name.
-- A bulletin never changes what a newer one ruled, so a late one revives nothing. Two bulletins leave the same result in either order.
+These take the library's word for how its store, its connections and its check of a token work. `stet prove --list-claims` prints the claims.
+
+**Bulletins.** Which word of a line is which, and reading its times and its warning, are only tested.
+- Only a whole line is published, never one that was cut off, and its counties are exactly the ones that were written.
+- A bulletin is only published on a connection whose latest token was a forecaster's, and no other code publishes one.
+- A bulletin is refused for its times or levels exactly when it breaks the rules above.
+- A bulletin decides wherever it's the newest. It changes nothing in a county that it doesn't name, or about a warning that it doesn't name.
+- A bulletin never changes what a newer one ruled, so a late one revives nothing. Two accepted bulletins leave the same result in either order, even in a tie.
 - An upgrade is to a higher level. Each of its counties gets the stronger warning, unless a bulletin that's at least as new has ruled on that warning there.
+- A bulletin is one change to the store, and its reply only says `OK` if the store confirmed that change. Sending that reply, and that the change survives a crash, are only tested.
+- Whether a county counts as `changed`, `unchanged` or `late` agrees with what the bulletin does there. Writing that out is only tested.
+- What a bulletin ruled is only forgotten once neither it nor any older bulletin can be in force again, provided that the clock isn't then set back. That it's forgotten at all is only tested.
+
+**Screens.** The text of each line, and joining the lines into an update, are only tested.
 - The changes that are worked out for a screen leave it with exactly the warnings in force in its counties, whatever it showed before, and include nothing that it already knew. So an old screen and a new one that catch up at the same moment show the same.
-- The ticker's groups put a county under a hazard, level and ending time exactly when the screen has such a warning for it.
-- What a bulletin ruled is only forgotten once neither it nor any older bulletin can be in force again, provided that the clock isn't then set back.
+- A screen that counts as up to date has exactly the warnings in force, whatever has been published and wherever the clock has been set. It never waits for news past the end of one of its warnings, or for over a second without reading the clock. That the store wakes it when a bulletin leaves it behind is only tested.
+- After its first update, a screen gets one exactly when its warnings have changed, and that's handed to its connection before it waits again.
+- An update's SHOW and DROP lines are those changes and no others, and every SHOW comes before any DROP. So a screen has every warning that's in force before it loses any. A DROP says `canceled` or `upgraded` exactly when that's what the deciding bulletin did.
+
+**The ticker.** Writing its groups out as text, with their dates, is only tested.
+- A county is under a hazard, level and ending time exactly when the screen has such a warning for it. No group is empty or repeated, and none names a county twice.
+- Groups are in order of level, hazard and ending time, and each one's counties are in order.
+
+## What's checked at run time
+- The store refuses any change that goes back to an older ruling or forgets a recent one. It's also proved that the broker makes no such change.
+- The store keeps to its 250,000 pairs, and every name is checked as it's read.
 
 ## What's only tested
-- Reading requests, the replies to forecasters, and that only a forecaster can publish.
-- That screens are woken for each change and expiry, and the text and order of their lines and of the ticker. The lines are compared with a plain model, on generated bulletins.
-- That a confirmed bulletin survives a crash or a power failure, and that an upgrade is saved whole or not at all.
-- Clients that act at once, a screen that stops reading, 200 screens, and a full store.
+- The text of requests, replies, updates and the ticker. A plain model (src/model.tests) checks these on generated bulletins, with three hazards, all four levels and several days. It also checks the running broker as its clock is moved and its power fails, and that a screen is woken for each change and expiry.
+- That a confirmed bulletin survives a crash or a power failure, that an upgrade is saved whole or not at all, and that nobody hears of a bulletin before it's on disk.
+- That a full store or disk refuses an upgrade whole, and leaves the weaker warning standing.
+- Connections that are cut, stall or meet a shutdown partway through a bulletin.
+- That a token reaches no reply, log or file, and that one which is taken off the list stops working after a restart.
+- Clients that act at once, a screen that stops reading, and 200 screens.
+
+`ERR busy` isn't tested.
