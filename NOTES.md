@@ -27,7 +27,7 @@ SPEC.md is a brief, so these were decided without the owner.
 - To change its counties, a screen reconnects. One that closes its sending side is disconnected.
 - Screens and forecasters may stay silent for any time. Any other client is dropped after a minute of silence.
 - A request only counts once its line ending has arrived. A client that leaves a line unfinished for 30 seconds, and is sent nothing meanwhile, is dropped, and a line that's cut off changes nothing and gets no reply.
-- A wrong token ends the connection, even one that had logged in. Other people's wrong guesses don't lock a forecaster out.
+- A wrong token ends the connection, even one that had logged in. Other people's wrong guesses don't lock out a forecaster whose token has at least 16 characters.
 - The ticker is in order of level, strongest first, then hazard, then ending time. Counties are in alphabetical order.
 - There's no list of counties or hazards, so a misspelled name is just another name.
 - What a bulletin ruled takes up room until 30 days after it was issued. When the store is full, a bulletin that names any new pair of a warning and a county is refused whole, and the others still work.
