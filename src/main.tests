@@ -242,6 +242,23 @@ test "old and new screens agree after the clock is set forward or back" {
   })
 }
 
+test "a start with the clock a year fast loses no warning, and no cancellation" {
+  with_broker(() => {
+    first = "START flood.watch.1 {at("11:00")} {at("15:00")} adams,boone"
+    publish(first)
+    publish("CANCEL flood.watch.1 {at("11:20")} adams")
+    power_loss()
+    move_clock(24h * 365)
+    start([])
+    wait(5s)
+    move_clock(24h * -365)
+
+    expect ticker_of("adams,boone") == "FLOOD WATCH until Jan 9 15:00Z: BOONE"
+    log_in("again")
+    expect send("again", first) == "OK unchanged=boone late=adams"
+  })
+}
+
 test "a stranger can't publish" {
   with_broker(() => {
     bulletin = "START flood.watch.1 {at("11:00")} {at("15:00")} adams"
