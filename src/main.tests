@@ -580,7 +580,14 @@ test "a screen that leaves an update unread for a minute is disconnected, and no
   })
 }
 
-type Step = send(Sent) | set_clock(Time) | cut_power
+type Days = Int where -4_000 <= it <= 4_000
+
+type Step =
+  | send(Sent)
+  | set_clock(Time)
+  | cut_power
+  | run_with_wrong_clock(error: Days, at_start: Bool)
+
 type Steps = List<Step> where it.size <= 30
 
 const channels: List<(Text, List<Place>)> = [
@@ -597,6 +604,15 @@ fn subscribe(connection: Str, coverage: [Place], plain: Model) {
   lines = reply.lines().map(line => copy line)
   expect lines.first() == "OK"
   plain.expect_update(coverage, Picture(), lines[1..])
+}
+
+fn disconnect() {
+  for connection in ["ann", "north", "south"] { close(connection) }
+}
+
+fn reconnect(plain: Model) {
+  log_in("ann")
+  for (name, coverage) in channels { subscribe(name, coverage, plain) }
 }
 
 test "the running broker matches the model, and wakes a screen just when its board changes" (
@@ -619,10 +635,20 @@ test "the running broker matches the model, and wakes a screen just when its boa
         }
         :cut_power => {
           power_loss()
-          for connection in ["ann", "north", "south"] { close(connection) }
+          disconnect()
           start([])
-          log_in("ann")
-          for (name, coverage) in channels { subscribe(name, coverage, plain) }
+          reconnect(plain)
+        }
+
+        // Once the clock has been put right, nothing has changed.
+        :run_with_wrong_clock(error, at_start) => {
+          disconnect()
+          if at_start { power_loss() }
+          move_clock(24h * error)
+          if at_start { start([]) }
+          wait(1h, jumps: 4)
+          set_clock(plain.now)
+          reconnect(plain)
         }
       }
 
