@@ -22,7 +22,7 @@ SPEC.md is a brief, so these were decided without the owner.
 - START and EXTEND have the same effect, since either may arrive first. So an EXTEND can start a warning, or bring its end forward.
 - An UPGRADE starts the stronger warning in every county that it names, even one that never had the weaker.
 - A warning is in force from the arrival of its bulletin until just before its ending time. A bulletin that arrives after its own ending time is accepted, and still overrules older ones.
-- Expiry goes by the machine's clock. If that's set back, a warning whose end is ahead again returns to every screen, unless the clock had reached 30 days after its bulletin and it has been forgotten.
+- Expiry goes by the machine's clock. If that's set back, a warning whose end is ahead again returns to every screen, unless it has been forgotten.
 - A screen that reads slowly skips ahead to what's in force, so it may never see a warning that has already ended. One that holds up an update for a minute by not reading is disconnected.
 - To change its counties, a screen reconnects. One that closes its sending side is disconnected.
 - Screens and forecasters may stay silent for any time. Any other client is dropped after a minute of silence.
@@ -30,4 +30,4 @@ SPEC.md is a brief, so these were decided without the owner.
 - A wrong token ends the connection, even one that had logged in. Other people's wrong guesses don't lock out a forecaster whose token has at least 16 characters.
 - The ticker is in order of level, strongest first, then hazard, then ending time. Counties are in alphabetical order.
 - There's no list of counties or hazards, so a misspelled name is just another name.
-- What a bulletin ruled takes up room until 30 days after it was issued. When the store is full, a bulletin that names any new pair of a warning and a county is refused whole, and the others still work.
+- What a bulletin ruled takes up room until 30 days after it was issued, and for as long as it's among the newest 100,000 pairs. When the store is full, a bulletin that names any new pair of a warning and a county is refused whole, and the others still work.

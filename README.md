@@ -73,7 +73,7 @@ These take the library's word for how its store, its connections and its check o
 - An upgrade is to a higher level. Each of its counties gets the stronger warning, unless a bulletin that's at least as new has ruled on that warning there.
 - A bulletin is one change to the store, and its reply only says `OK` if the store confirmed that change. Sending that reply, and that the change survives a crash, are only tested.
 - Whether a county counts as `changed`, `unchanged` or `late` agrees with what the bulletin does there. Writing that out is only tested.
-- What a bulletin ruled is only forgotten once neither it nor any older bulletin can be in force again, provided that the clock isn't then set back. That it's forgotten at all is only tested.
+- What a bulletin ruled is only forgotten once neither it nor any older bulletin can be in force again, provided that the clock isn't then set back. Whatever the clock says, nothing is forgotten until the store holds over 100,000 pairs, and that many are kept. That they're the newest, and that anything is forgotten at all, are only tested.
 
 **Screens.** The text of each line, and joining the lines into an update, are only tested.
 - The changes that are worked out for a screen leave it with exactly the warnings in force in its counties, whatever it showed before, and include nothing that it already knew. So an old screen and a new one that catch up at the same moment show the same.
@@ -90,7 +90,7 @@ These take the library's word for how its store, its connections and its check o
 - The store keeps to its 250,000 pairs, and every name is checked as it's read.
 
 ## What's only tested
-- The text of requests, replies, updates and the ticker. A plain model (src/model.tests) checks these on generated bulletins, with three hazards, all four levels and several days. It also checks the running broker as its clock is moved and its power fails, and that a screen is woken for each change and expiry.
+- The text of requests, replies, updates and the ticker. A plain model (src/model.tests) checks these on generated bulletins, with three hazards, all four levels and several days. It also checks the running broker as its clock is moved, even by years, and its power fails, and that a screen is woken for each change and expiry.
 - That a confirmed bulletin survives a crash or a power failure, that an upgrade is saved whole or not at all, and that nobody hears of a bulletin before it's on disk.
 - That a full store or disk refuses an upgrade whole, and leaves the weaker warning standing.
 - Connections that are cut, stall or meet a shutdown partway through a bulletin.

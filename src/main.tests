@@ -367,13 +367,20 @@ test "a bulletin from the future is refused, but a clock may be a minute fast" {
   })
 }
 
+// Adds as many rulings as are always kept.
+fn add_100_000_rulings(issued: Str) {
+  counties = List.filled_by(10_000, i => "c{i}").join(",")
+  for number in 0..10 { publish("CANCEL fog.watch.{number} {issued} {counties}") }
+}
+
 test "old rulings are cleared out, and a late bulletin still revives nothing" {
   with_broker(() => {
     counties = List.filled_by(1_200, i => "c{i}").join(",")
     publish("CANCEL flood.watch.1 {at("11:20")} {counties}")
+    add_100_000_rulings(at("11:30"))
     move_clock(24h * 30)
     wait(10m)
-    expect stored_rows("rulings").is_empty()
+    expect stored_rows("rulings").size == 100_000
 
     expect send("ann", "START flood.watch.1 {at("11:10")} 2027-02-08T11:10:00Z c1")
       == "OK unchanged=c1"
@@ -385,15 +392,16 @@ test "old rulings that couldn't be cleared out are tried again, and recent ones 
   with_broker(() => {
     publish("CANCEL flood.watch.1 {at("11:00")} adams")
     publish("START fire.watch.1 {at("12:00")} 2027-02-08T12:00:00Z adams")
+    add_100_000_rulings(at("12:00"))
     move_clock(24h * 30 - 1h)
     set_disk_fault(:full)
     since = checkpoint()
     wait(10m)
-    expect since.was_logged("can't remove old rulings") and stored_rows("rulings").size == 2
+    expect since.was_logged("can't remove old rulings") and stored_rows("rulings").size == 100_002
 
     set_disk_fault(:ok)
     wait(10m)
-    expect stored_rows("rulings").size == 1
+    expect stored_rows("rulings").size == 100_001
     expect ticker_of("adams") == "FIRE WATCH until Feb 8 12:00Z: ADAMS"
   })
 }

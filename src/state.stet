@@ -8,6 +8,10 @@ import ./rulings { Ruling, merge }
 
 const max_rulings = 250_000
 
+// Forgetting can't be undone, and it goes by a clock that may be wrong. So this many of the newest
+// rulings are kept, however old they seem.
+pub const rulings_to_keep = 100_000
+
 // With `ends`, drawing a board doesn't have to read the county's past warnings.
 data RulingIndexes { ends: store.Index<(County, Moment)>, issued: store.Index<Moment> }
 
@@ -114,8 +118,15 @@ fn State.record(edit self, warning: Warning, ruling: Ruling, counties: [County])
   }
 }
 
-// Removes up to `limit` of the rulings that are too old to matter, and returns how many.
-pub fn State.forget_old_rulings(edit self, now: Moment, limit: Int) -> Size {
+// Removes up to `limit` of the rulings that are too old to matter, oldest first, and returns how
+// many.
+pub fn State.forget_old_rulings(edit self, now: Moment, limit: Size, keep: Size) -> Size {
+  // **A wrong clock.** Whatever the time, nothing is forgotten until there are too many to keep.
+  claim @rulings.size() >= min(keep, old @rulings.size())
+  claim every county: County, warning: Warning {
+    @ruling(county, warning) == (old self).ruling(county, warning) or old @rulings.size() > keep
+  }
+
   claim every county: County, warning: Warning {
     @ruling(county, warning) == (old self).ruling(county, warning)
       or (@ruling(county, warning) is none
@@ -123,7 +134,9 @@ pub fn State.forget_old_rulings(edit self, now: Moment, limit: Int) -> Size {
         and removed.can_be_forgotten(now))
   }
 
-  oldest = @rulings.all_by(it => it.issued).limit(limit).to_list()
+  excess = @rulings.size() - keep
+  if excess <= 0 { return 0 }
+  oldest = @rulings.all_by(it => it.issued).limit(min(limit, excess)).to_list()
   outdated = oldest.filter(((_, ruling)) => ruling.can_be_forgotten(now))
   for (key, _) in outdated { @rulings.remove(key) }
 

@@ -59,10 +59,22 @@ test "a ruling is forgotten 30 days after it was issued" {
   state.publish(Bulletin(flood, at(0), :cancel, ["adams", "boone", "clay"]))
   state.publish(Bulletin(flood, at(1), :cancel, ["dane"]))
   now = at(30 * 24 * 60)
-  expect state.forget_old_rulings(now - 1us, 9) == 0
-  expect state.forget_old_rulings(now, 2) == 2
-  expect state.forget_old_rulings(now, 2) == 1
+  expect state.forget_old_rulings(now - 1us, 9, keep: 0) == 0
+  expect state.forget_old_rulings(now, 2, keep: 0) == 2
+  expect state.forget_old_rulings(now, 2, keep: 0) == 1
   expect state.rulings.all().keys() == [("dane", flood)]
+}
+
+test "the newest rulings are kept, however old they seem" {
+  var state = State {}
+  for (county, minute) in [("adams", 3), ("boone", 0), ("clay", 2), ("dane", 1)] {
+    state.publish(Bulletin(flood, at(minute), :cancel, [county]))
+  }
+
+  next_year = at(365 * 24 * 60)
+  expect state.forget_old_rulings(next_year, 9, keep: 4) == 0
+  expect state.forget_old_rulings(next_year, 9, keep: 2) == 2
+  expect state.rulings.all().keys() == [("adams", flood), ("clay", flood)]
 }
 
 // No command makes these edits.

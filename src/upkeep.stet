@@ -1,7 +1,7 @@
 // Clears out the rulings that no longer matter, so that the broker can run for years.
 import tasks
 import server/rules
-import ./state { database }
+import ./state { State, database, rulings_to_keep }
 
 const interval = 10m
 const batch_size = 1_000  // Bulletins wait while a batch is removed.
@@ -16,8 +16,10 @@ pub fn run() {
 fn forget_old_rulings() {
   loop {
     removed = database.change(rules.no_caller(), (state, tx) => {
+      claim before State.forget_old_rulings(_, _, _, keep) { keep >= 100_000 }
+
       tx.allow_when_full()
-      state.forget_old_rulings(tx.now, batch_size)
+      state.forget_old_rulings(tx.now, batch_size, rulings_to_keep)
     })
 
     if removed < batch_size { return }
