@@ -8,6 +8,7 @@ import secrets
 import socket
 import subprocess
 import tempfile
+import time
 
 PORT = int(os.environ["PORT"])
 TOKEN = secrets.token_hex(16)
@@ -67,5 +68,40 @@ def too_many_screens():
     expect_a_warning_to_reach(screen)
 
 
+# Every way to hold a connection without being there to publish: what's sent, and how many replies
+# to wait for.
+LOITERERS = [
+    ("", 0),
+    ("LOGIN ", 0),
+    ("PING\n", 1),
+    ("PING\nPI", 1),
+    ("LOGIN\n", 1),
+    ("CANCEL nonsense\n", 1),
+    ("SUBSCRIBE boone\n", 1),
+    (f"LOGIN {TOKEN}\nSUBSCRIBE boone\n", 2),
+]
+
+
+def crowd_of(kinds):
+    """Whoever else is connected, a forecaster gets in, and a screen that was there stays."""
+    screen = new_screen()
+    crowd = []
+    for i in range(2 * PLACES):
+        text, replies = kinds[i % len(kinds)]
+        crowd.append(Client(text))
+        for _ in range(replies):
+            crowd[-1].read()
+
+    # A new client has five seconds for its first line.
+    if any(replies == 0 for _, replies in kinds):
+        time.sleep(6)
+    expect_a_warning_to_reach(screen)
+
+
 with running_broker():
     too_many_screens()
+
+for kinds in [[kind] for kind in LOITERERS] + [LOITERERS]:
+    print("a crowd that sends", [text.replace(TOKEN, "token") for text, _ in kinds], flush=True)
+    with running_broker():
+        crowd_of(kinds)
