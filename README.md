@@ -57,7 +57,7 @@ The reply comes once the bulletin is on disk, and says what it did, as in `OK ch
 A refused request gets `ERR` and a word, and changes nothing. src/rejection.stet explains the words, apart from these:
 - `full`: there's no room in memory, on the disk or in the store, which holds 250,000 pairs of a warning and a county.
 - `down`: the bulletin may or may not have been saved, so send it again.
-- `too_long` and `busy`: the line is over 64 KB, or there are too many connections.
+- `too_long` and `busy`: the line is over 64 KB, or there are too many connections. The last 16 connections are kept for forecasters whose first request is LOGIN.
 
 The broker hangs up after `command`, `token`, `login`, `too_long` and `busy`.
 
@@ -96,5 +96,4 @@ These take the library's word for how its store, its connections and its check o
 - Connections that are cut, stall or meet a shutdown partway through a bulletin.
 - That a token reaches no reply, log or file, and that one which is taken off the list stops working after a restart.
 - Clients that act at once, a screen that stops reading, and 200 screens.
-
-`ERR busy` isn't tested.
+- That a broker which is full of screens or strangers still lets a forecaster in.

@@ -9,6 +9,7 @@ import server/config
 import server/listener
 import server/saved_state
 import ./forecasters { Forecaster }
+import ./guests { Guests, Headcount }
 import ./state { State, database }
 import ./talk
 import ./upkeep
@@ -42,7 +43,7 @@ fn main() {
   options = cli.read<Options>("broker")
   tokens = config.tokens_from_env("FORECASTERS")
   data: Path = options.data?.path() else "data"
-  with saved_state.Store = database.open_in(data) {
+  with saved_state.Store = database.open_in(data), Guests = Headcount() {
     database.upkeep().run(() => serve(options.listen, tokens))
   }
 }

@@ -5,6 +5,7 @@ import server/config
 import server/listener
 import server/saved_state
 import ./forecasters { Forecaster }
+import ./guests { Guests, Pass }
 import ./protocol { Request, max_line_size }
 import ./rejection { Rejection }
 import ./screens { Screen }
@@ -36,14 +37,21 @@ pub fn handle_connection(edit connection: listener.Connection, tokens: config.To
     last read_request returned some(:publish(requested)) and requested == bulletin
   }
 
-  var forecaster: Forecaster? = none
+  var forecaster: Forecaster? = none, pass: Pass? = none
   loop {
     invariant if forecaster is not none {
       last auth_throttle.verify_token_text(_, _, _) returned :valid(_)
     }
 
     connection.mark_idle()  // A shutdown doesn't wait for a connection that is between requests.
-    match read_request(edit connection) else continue {
+    request = read_request(edit connection)
+    if not is_from_guest(request, forecaster) {
+      pass = none
+    } else if pass is none {
+      pass = admit_guest(edit connection)
+    }
+
+    match request else continue {
       :login(token) => {
         forecaster =
           forecasters.log_in(connection.socket, token, tokens) else hang_up(edit connection, :token)
@@ -57,6 +65,22 @@ pub fn handle_connection(edit connection: listener.Connection, tokens: config.To
       :subscribe(coverage) => follow(edit connection, Screen(coverage))
       :ping => connection.send("PONG\n")
     }
+  }
+}
+
+// `request` is none if it was malformed.
+fn is_from_guest(request: Request?, forecaster: Forecaster?) -> Bool {
+  match request {
+    some(:login(_)) => false
+    some(:subscribe(_)) => true
+    some(:publish(_) | :ping) | none => forecaster is none
+  }
+}
+
+fn admit_guest(edit connection: listener.Connection) -> Pass {
+  Guests.admit(options.effective_max_connections()) else {
+    connection.mark_idle()  // Otherwise the listener would reset the connection after a reply.
+    fail listener.EndReason.full
   }
 }
 

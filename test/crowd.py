@@ -14,6 +14,7 @@ PORT = int(os.environ["PORT"])
 TOKEN = secrets.token_hex(16)
 MEMORY = "128M"
 PLACES = 64  # the connections that fit in that
+RESERVED = 16  # those that are kept for forecasters
 
 
 @contextlib.contextmanager
@@ -59,13 +60,22 @@ def new_screen():
 
 
 def too_many_screens():
-    screen = new_screen()
-    others = []
+    # A forecaster who pings first is only a guest until it has logged in.
+    early = Client(f"PING\nLOGIN {TOKEN}\n")
+    assert early.read() == "PONG" and early.read() == "OK"
+
+    screens = [new_screen() for _ in range(PLACES - RESERVED)]
     for _ in range(PLACES):
-        others.append(Client("SUBSCRIBE boone\n"))
-        reply = others[-1].read()
-    assert reply == "ERR busy", reply
-    expect_a_warning_to_reach(screen)
+        assert Client("SUBSCRIBE boone\n").input.read() == "ERR busy\n"
+    assert Client("LOGIN\nPING\n").input.read() == "ERR args\nERR busy\n"
+
+    # A screen that leaves frees its place.
+    leaving = screens.pop()
+    leaving.socket.shutdown(socket.SHUT_WR)
+    assert leaving.input.read() == ""
+    screens.append(new_screen())
+
+    expect_a_warning_to_reach(screens[0])
 
 
 # Every way to hold a connection without being there to publish: what's sent, and how many replies
