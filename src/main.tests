@@ -131,6 +131,15 @@ test "a malformed bulletin leaves the connection open, and a line that isn't a c
   })
 }
 
+test "a blank line after a batch of bulletins doesn't lose their replies" {
+  with_broker(() => {
+    batch = "START flood.watch.1 {at("11:00")} {at("15:00")} adams\n\n"
+    _ = write_bytes("ann", batch, 0s)
+    wait(1s)
+    expect receive("ann") == ["OK changed=adams", "ERR command"]
+  })
+}
+
 test "a line that's too long closes the connection" {
   with_broker(() => {
     expect send("ann", "START {"a".repeat(64 << 10)}") == "ERR too_long"
