@@ -140,6 +140,29 @@ test "a blank line after a batch of bulletins doesn't lose their replies" {
   })
 }
 
+test "however the broker hangs up, a client that reads late gets every reply, and the reason" {
+  with_broker(() => {
+    (greeting, welcome) =
+      each(("PING", "PONG"), ("LOGIN {token}", "OK"), ("SUBSCRIBE adams", "OK\n{all_clear}"))
+    (last_line, word) = each(
+      ("HELLO", "command"),
+      ("a".repeat(66_000), "too_long"),
+      ("LOGIN wrong", "token"),
+      ("CANCEL flood.watch.1 {at("11:20")} adams", "login"),
+    )
+
+    // A screen's requests and a forecaster's bulletins don't end the connection.
+    if greeting.starts_with("SUBSCRIBE") and word is "token" | "login" { return }
+    if greeting.starts_with("LOGIN") and word == "login" { return }
+
+    unread = "PING\n".repeat(each(0, 5_000))
+    _ = write_bytes("client", "{greeting}\nPING\n{last_line}\n{unread}", 0s)
+    wait(1s)
+    reply = write_bytes("client", "", 5s)
+    expect reply.bytes() == "{welcome}\nPONG\nERR {word}\n" and reply.is_closed()
+  })
+}
+
 test "a line that's too long closes the connection" {
   with_broker(() => {
     expect send("ann", "START {"a".repeat(64 << 10)}") == "ERR too_long"
