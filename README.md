@@ -59,7 +59,7 @@ A refused request gets `ERR` and a word, and changes nothing. src/rejection.stet
 - `down`: the bulletin may or may not have been saved, so send it again.
 - `too_long` and `busy`: the line is over 64 KB, or there are too many connections. The last 16 connections are kept for forecasters whose first request is LOGIN.
 
-The broker hangs up after `command`, `token`, `login`, `too_long` and `busy`.
+The broker hangs up after `command`, `token`, `login`, `too_long` and `busy`, without losing any earlier reply.
 
 ## What's proved
 These take the library's word for how its store, its connections and its check of a token work. `stet prove --list-claims` prints the claims.

@@ -15,9 +15,9 @@ import ./talk
 import ./upkeep
 
 // **One way in.** A bulletin only reaches the store from a connection, past the claims on
-// `handle_connection`. Upkeep is the only other code that makes a change.
+// `answer_requests`. Upkeep is the only other code that makes a change.
 claim never uses State.publish except [Forecaster.publish]
-claim never uses Forecaster.publish except [talk.handle_connection]
+claim never uses Forecaster.publish except [talk.answer_requests]
 claim never uses saved_state.Database.change except [Forecaster.publish, upkeep.run]
 
 data Options is cli.Cli {

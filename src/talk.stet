@@ -22,6 +22,15 @@ pub const options: listener.Options = listener.Options {
 }
 
 pub fn handle_connection(edit connection: listener.Connection, tokens: config.Tokens) {
+  // To hang up, this has to return. If it failed after a reply, the listener would reset the
+  // connection, and the client would lose whatever it hadn't read.
+  answer_requests(edit connection, tokens) catch Rejection(reason) {
+    refuse(edit connection, reason)
+  }
+}
+
+// Fails with a Rejection at a request that ends the connection.
+fn answer_requests(edit connection: listener.Connection, tokens: config.Tokens) {
   // **Only a forecaster.** The last token that was checked on this connection was a right one.
   claim before Forecaster.publish(_, _) {
     last auth_throttle.verify_token_text(_, _, _) returned :valid(_)
@@ -53,13 +62,12 @@ pub fn handle_connection(edit connection: listener.Connection, tokens: config.To
 
     match request else continue {
       :login(token) => {
-        forecaster =
-          forecasters.log_in(connection.socket, token, tokens) else hang_up(edit connection, :token)
+        forecaster = forecasters.log_in(connection.socket, token, tokens) else fail Rejection.token
         connection.idle_timeout = forever  // Hours may pass between bulletins.
         connection.send("OK\n")
       }
       :publish(bulletin) => {
-        author = forecaster else hang_up(edit connection, :login)
+        author = forecaster else fail Rejection.login
         connection.send("{author.publish(bulletin)}\n")
       }
       :subscribe(coverage) => follow(edit connection, Screen(coverage))
@@ -97,7 +105,7 @@ fn read_request(edit connection: listener.Connection) -> Request? {
   line = connection.read_line(max_line_size)
   protocol.parse(line) catch reason {
     // The client may be speaking another protocol, so its later lines mustn't run as commands.
-    if reason is :command { hang_up(edit connection, reason) }
+    if reason is :command { fail reason }
     refuse(edit connection, reason)
     none
   }
@@ -105,12 +113,6 @@ fn read_request(edit connection: listener.Connection) -> Request? {
 
 fn refuse(edit connection: listener.Connection, reason: Rejection) {
   connection.send("ERR {reason.name}\n")
-}
-
-fn hang_up(edit connection: listener.Connection, reason: Rejection) -> never {
-  refuse(edit connection, reason)
-  connection.flush()
-  fail listener.EndReason.closed
 }
 
 // Keeps a screen up to date until its connection ends. A slow one skips ahead to what's in force
