@@ -452,6 +452,14 @@ test "nobody hears of a bulletin until it's on disk" {
   })
 }
 
+test "a saved bulletin's reply doesn't wait for the bulletins behind it" {
+  with_broker(() => {
+    set_disk_fault(:slow(2s))
+    batch = List.filled_by(10, i => "START flood.watch.{i} {at("11:00")} {at("15:00")} adams\n")
+    expect write_bytes("ann", batch.join(""), 3s).bytes() == "OK changed=adams\n"
+  })
+}
+
 test "a bulletin that can't be saved is shown to nobody, and warnings still expire" {
   with_broker(() => {
     publish("START flood.watch.1 {at("11:00")} {at("12:01")} adams")
