@@ -69,6 +69,7 @@ fn answer_requests(edit connection: listener.Connection, tokens: config.Tokens) 
       :publish(bulletin) => {
         author = forecaster else fail Rejection.login
         connection.send("{author.publish(bulletin)}\n")
+        connection.flush()  // The reply mustn't wait while the next bulletin is saved.
       }
       :subscribe(coverage) => follow(edit connection, Screen(coverage))
       :ping => connection.send("PONG\n")
