@@ -390,6 +390,18 @@ test "the reply says what a bulletin did in each county" {
   })
 }
 
+test "a reply goes by the same clock as the screens, even just after it has been set back" {
+  with_broker(() => {
+    publish("START flood.watch.1 {at("11:00")} {at("12:01")} adams")
+    wait(70s)
+    publish("CANCEL fog.watch.1 {at("11:00")} adams")
+    move_clock(-40s)
+    expect ticker_of("adams") == "FLOOD WATCH until Jan 9 12:01Z: ADAMS"
+    expect send("ann", "CANCEL flood.watch.1 {at("12:00")} adams") == "OK changed=adams"
+    expect send("ann", "CANCEL flood.watch.1 {at("12:02")} adams") == "ERR future"
+  })
+}
+
 test "a bulletin from the future is refused, but a clock may be a minute fast" {
   with_broker(() => {
     expect send("ann", "START flood.watch.1 {at("12:02")} {at("15:00")} adams") == "ERR future"
