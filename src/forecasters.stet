@@ -29,16 +29,18 @@ pub fn Forecaster.publish(self, bulletin: Bulletin) -> Text {
   claim saved_state.Database.change.calls.size == 1
   claim if result.starts_with("OK") { saved_state.Database.change returned _ }
 
-  database.change(rules.no_caller(), (state, tx) => {
+  database.change(rules.no_caller(), (state, _) => {
     claim if succeeds {
       any State.publish(_, published) returned _ { published == bulletin }
     }
 
     // A bulletin is only refused here if it's dated more than a minute ahead.
-    claim succeeds == (bulletin.issued <= tx.now + 1m)
+    claim last Clock.now returned now and succeeds == (bulletin.issued <= now + 1m)
 
-    if bulletin.is_from_future(tx.now) { fail Rejection.future }
-    reply = receipts.receipt(state, bulletin, tx.now)
+    // The change's own time won't do, since it doesn't follow a small step back as screens do.
+    now = Clock.now()
+    if bulletin.is_from_future(now) { fail Rejection.future }
+    reply = receipts.receipt(state, bulletin, now)
     state.publish(bulletin)
     reply
   }) catch e {
