@@ -72,10 +72,11 @@ These take the library's word for how its store, its connections and its check o
 - A bulletin never changes what a newer one ruled, so a late one revives nothing. Two accepted bulletins leave the same result in either order, even in a tie.
 - An upgrade is to a higher level. Each of its counties gets the stronger warning, unless a bulletin that's at least as new has ruled on that warning there.
 - A bulletin is one change to the store, and its reply only says `OK` if the store confirmed that change. Sending that reply, and that the change survives a crash, are only tested.
-- Whether a county counts as `changed`, `unchanged` or `late` agrees with what the bulletin does there. Writing that out is only tested.
+- Whether a county counts as `changed`, `unchanged` or `late` agrees with what the bulletin does there, at the time of saving. Writing that out is only tested.
 - What a bulletin ruled is only forgotten once neither it nor any older bulletin can be in force again, provided that the clock isn't then set back. Whatever the clock says, nothing is forgotten until the store holds over 100,000 pairs, and that many are kept. That they're the newest, and that anything is forgotten at all, are only tested.
 
 **Screens.** The text of each line, and joining the lines into an update, are only tested.
+- A screen starts out empty, and covers exactly the counties that it asked for.
 - The changes that are worked out for a screen leave it with exactly the warnings in force in its counties, whatever it showed before, and include nothing that it already knew. So an old screen and a new one that catch up at the same moment show the same.
 - A screen that counts as up to date has exactly the warnings in force, whatever has been published and wherever the clock has been set. It never waits for news past the end of one of its warnings, or for over a second without reading the clock. That the store wakes it when a bulletin leaves it behind is only tested.
 - After its first update, a screen gets one exactly when its warnings have changed, and that's handed to its connection before it waits again.

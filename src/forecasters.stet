@@ -34,6 +34,13 @@ pub fn Forecaster.publish(self, bulletin: Bulletin) -> Text {
       any State.publish(_, published) returned _ { published == bulletin }
     }
 
+    claim before State.publish(_, published) { published == bulletin }
+
+    // The reply is about this bulletin, at the present time, and is worked out beforehand.
+    claim before receipts.receipt(_, described, at) {
+      State.publish never called and described == bulletin and last Clock.now returned at
+    }
+
     // A bulletin is only refused here if it's dated more than a minute ahead.
     claim last Clock.now returned now and succeeds == (bulletin.issued <= now + 1m)
 

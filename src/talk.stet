@@ -46,6 +46,13 @@ fn answer_requests(edit connection: listener.Connection, tokens: config.Tokens) 
     last read_request returned some(:publish(requested)) and requested == bulletin
   }
 
+  // A screen starts out empty, and covers the counties that it has just asked for.
+  claim before follow(_, screen) {
+    last read_request returned some(:subscribe(requested))
+      and screen.coverage == requested
+      and screen.board.is_empty()
+  }
+
   var forecaster: Forecaster? = none, pass: Pass? = none
   loop {
     invariant if forecaster is not none {
