@@ -6,7 +6,7 @@ A weather bulletin broker. Forecasters start, extend, cancel and upgrade warning
     export TOKEN=$(od -An -N16 -tx1 /dev/urandom | tr -d ' ')
     FORECASTERS=ann:$TOKEN tmp/main --listen 127.0.0.1:7400 --data data &
 
-`FORECASTERS` lists `name:token` pairs, separated by commas. Anyone who can connect may subscribe. There's no TLS, so keep the broker on a network that you trust.
+`FORECASTERS` lists `name:token` pairs, separated by commas. A token can't contain a space, and should have at least 16 characters. Anyone who can connect may subscribe. There's no TLS, so keep the broker on a network that you trust.
 
 Once it says that it's listening, try this in bash:
 
