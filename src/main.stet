@@ -1,4 +1,4 @@
-// FORECASTERS=NAME:TOKEN,… broker --listen HOST:PORT [--data DIR]
+// FORECASTERS=NAME:TOKEN,… broker --listen HOST:PORT [--data DIR] [--station FILE]
 //
 // Follows weather warnings county by county. README.md describes the protocol.
 import cli
@@ -11,6 +11,7 @@ import server/saved_state
 import ./forecasters { Forecaster }
 import ./guests { Guests, Headcount }
 import ./state { State, database }
+import ./station_file
 import ./talk
 import ./upkeep
 
@@ -23,6 +24,7 @@ claim never uses saved_state.Database.change except [Forecaster.publish, upkeep.
 data Options is cli.Cli {
   listen: net.Address,  // where forecasters and screens connect
   data: cli.File?,      // the folder that holds the warnings (data by default)
+  station: cli.File?,   // the file that lists the hazards, counties and channels
 }
 
 fn serve(address: net.Address, tokens: config.Tokens) {
@@ -42,6 +44,9 @@ fn main() {
   system.private_file_modes()  // so that this machine's other users can't read what it saves
   options = cli.read<Options>("broker")
   tokens = config.tokens_from_env("FORECASTERS")
+
+  // This comes before the store is opened, so that a bad file leaves the data untouched.
+  _ = options.station.map(file => station_file.load(file.path()))
   data: Path = options.data?.path() else "data"
   with saved_state.Store = database.open_in(data), Guests = Headcount() {
     database.upkeep().run(() => serve(options.listen, tokens))

@@ -2,10 +2,11 @@
 import tasks
 import time
 import server/scenarios {
-  checkpoint, close, count_writes_containing, kill, move_clock, power_loss, send_sigterm,
-  set_disk_fault, start, stored_rows, wait, write_bytes,
+  checkpoint, close, count_writes_containing, kill, move_clock, power_loss, run_command,
+  send_sigterm, set_disk_fault, start, stored_rows, wait, write_bytes, write_file,
 }
 import ./model { Cast, Model, Picture, Place, Sent, Time }
+import ./samples
 
 with scenarios
 
@@ -637,6 +638,31 @@ test "a screen that leaves an update unread for a minute is disconnected, and no
     publish("START flood.watch.1 {at("11:00")} {at("15:00")} {counties}")
     wait(61s)
     expect write_bytes("stuck", "", 1s).is_closed()
+  })
+}
+
+const with_file: List<Text> = ["--listen", "127.0.0.1:8090", "--station", "station.txt"]
+
+test "a bad station file stops the broker before it touches its data, and it says why" {
+  with_broker(() => {
+    publish("START flood.watch.1 {at("11:00")} {at("15:00")} adams")
+    power_loss()
+    write_file("no_county.txt", "HAZARD flood\n")
+    write_file("eleven.txt", "{samples.file}\nCHANNEL south UTC clay\n")
+    (file, reason) = each(
+      ("missing.txt", "no such file"),
+      ("no_county.txt", "no county is listed"),
+      ("eleven.txt", "line 11: "),
+    )
+    writes = count_writes_containing("")
+    ended = run_command("--listen 127.0.0.1:8090 --station {file}")
+    expect ended.exit_code == 2 and ended.stdout == "" and ended.stderr.contains(reason)
+    expect count_writes_containing("") == writes
+
+    // What was saved without a file opens with one.
+    write_file("station.txt", samples.file)
+    start(with_file)
+    expect ticker_of("adams") == "FLOOD WATCH until Jan 9 15:00Z: ADAMS"
   })
 }
 

@@ -1,0 +1,20 @@
+// The station file that the tests share. It has ten lines.
+import ./station { Station }
+import ./station_file
+
+pub const file = """
+  # Most dangerous first
+  HAZARD tornado
+  HAZARD severe_thunderstorm
+  HAZARD flood
+  COUNTY adams ADAMS
+  COUNTY boone BOONE
+  COUNTY st_louis ST. LOUIS
+  COUNTY dona_ana DOÑA ANA
+  CHANNEL north America/Chicago adams,boone,st_louis
+  CHANNEL west America/Denver dona_ana,boone
+  """
+
+pub fn station() -> Station {
+  station_file.parse(file) catch _ { panic("not a station file") }
+}
