@@ -2,6 +2,7 @@
 import ./names { County, Warning }
 import ./rejection { Rejection }
 import ./rulings { Ruling, max_duration }
+import ./station { Station }
 
 // How far ahead of the broker's clock a forecaster's may be.
 const max_clock_skew = 1m
@@ -32,12 +33,16 @@ pub fn Bulletin.new(
   issued: Moment,
   action: Action,
   counties: List<County>,
+  station: Station? = none,
 ) -> Bulletin {
   // A bulletin is refused for just these reasons, and is otherwise taken as it was written.
   claim succeeds == match action {
-    :in_force(until) => 0s < until - issued <= 24h * 30
+    :in_force(until) => 0s < until - issued <= 24h * 30 and is_listed(station, warning, counties)
     :cancel => true
-    :upgrade(stronger, until) => 0s < until - issued <= 24h * 30 and stronger.level > warning.level
+    :upgrade(stronger, until) => 0s < until - issued <= 24h * 30
+      and is_listed(station, warning, counties)
+      and is_listed(station, stronger, counties)
+      and stronger.level > warning.level
   }
 
   claim if succeeds {
@@ -47,12 +52,25 @@ pub fn Bulletin.new(
       and result.counties == counties
   }
 
+  if station is some(listed) {
+    match action {
+      :in_force(_) => listed.refuse_unlisted([warning.hazard], counties)
+      :upgrade(stronger, _) => listed.refuse_unlisted([warning.hazard, stronger.hazard], counties)
+      :cancel => {}  // A warning from before the file was edited has to be ended somehow.
+    }
+  }
+
   if action.until() is some(until) and not (issued < until <= issued + max_duration) {
     fail Rejection.ending
   }
 
   if action is :upgrade(stronger, _) and stronger.level <= warning.level { fail Rejection.weaker }
   Bulletin { warning, issued, action, counties }
+}
+
+spec fn is_listed(station: Station?, warning: Warning, counties: [County]) -> Bool {
+  listed = station else return true
+  listed.hazards.has(warning.hazard) and counties.all(county => listed.on_air_names.has(county))
 }
 
 // A bulletin that was dated next year would overrule every attempt to cancel it.

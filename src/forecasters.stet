@@ -52,7 +52,7 @@ pub fn Forecaster.publish(self, bulletin: Bulletin) -> Text {
     reply
   }) catch e {
     match e {
-      Rejection(reason) => "ERR {reason.name}"
+      Rejection(reason) => reason.reply()
       error.Error(failure) => {
         Log.line("can't save a bulletin from {@name}: {failure}")
         if failure.status == 507 { "ERR full" } else { "ERR down" }

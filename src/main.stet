@@ -11,6 +11,7 @@ import server/saved_state
 import ./forecasters { Forecaster }
 import ./guests { Guests, Headcount }
 import ./state { State, database }
+import ./station { Station }
 import ./station_file
 import ./talk
 import ./upkeep
@@ -27,13 +28,13 @@ data Options is cli.Cli {
   station: cli.File?,   // the file that lists the hazards, counties and channels
 }
 
-fn serve(address: net.Address, tokens: config.Tokens) {
+fn serve(address: net.Address, tokens: config.Tokens, station: Station?) {
   has_listened = listener.serve(
     address.host,
     address.port,
     talk.options,
     port => Console.line("listening on {address.line_with_port(port)}"),
-    connection => talk.handle_connection(edit connection, tokens),
+    connection => talk.handle_connection(edit connection, tokens, station),
     talk.send_goodbye,
     background: upkeep.run,
   )
@@ -46,9 +47,9 @@ fn main() {
   tokens = config.tokens_from_env("FORECASTERS")
 
   // This comes before the store is opened, so that a bad file leaves the data untouched.
-  _ = options.station.map(file => station_file.load(file.path()))
+  station = options.station.map(file => station_file.load(file.path()))
   data: Path = options.data?.path() else "data"
   with saved_state.Store = database.open_in(data), Guests = Headcount() {
-    database.upkeep().run(() => serve(options.listen, tokens))
+    database.upkeep().run(() => serve(options.listen, tokens, station))
   }
 }

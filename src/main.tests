@@ -666,6 +666,36 @@ test "a bad station file stops the broker before it touches its data, and it say
   })
 }
 
+// The same as `with_broker`, with the sample station file and the clock at 21:00.
+fn with_station(scenario: fn()) {
+  settings: [Str; 5] = [
+    "--listen",
+    "127.0.0.1:8090",
+    "--station",
+    "station.txt",
+    "FORECASTERS=ann:{token}",
+  ]
+  scenarios.run(main, settings: settings, files: [("station.txt", samples.file)], () => {
+    move_clock(moment("21:00") - clock_now())
+    log_in("ann")
+    scenario()
+  })
+}
+
+test "a request with a typo is refused whole, and the connection stays open" {
+  with_station(() => {
+    expect send("screen", "SUBSCRIBE adams,Booone") == "ERR unlisted booone"
+    expect send("screen", "SUBSCRIBE adams") == "OK\n{all_clear}"
+
+    times = "{at("20:50")} {at("22:00")}"
+    expect send("ann", "START tornadoe.warning.3 {times} stlouis,adams,booone")
+      == "ERR unlisted booone,stlouis,tornadoe"
+    expect send("ann", "START tornado.warning.3 {times} adams,booone") == "ERR unlisted booone"
+    expect receive("screen") == [] and stored_rows("rulings") == []
+    expect send("ann", "START tornado.warning.3 {times} adams") == "OK changed=adams"
+  })
+}
+
 type Days = Int where -4_000 <= it <= 4_000
 
 type Step =

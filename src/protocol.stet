@@ -3,25 +3,32 @@ import time
 import ./bulletins { Action, Bulletin }
 import ./names { County, Warning }
 import ./rejection { Rejection }
+import ./station { Station }
 
 pub const max_line_size = 64 << 10
 
 pub type Request = login(token: Text) | publish(Bulletin) | subscribe(coverage: List<County>) | ping
 
-pub fn parse(line: [u8]) -> Request {
+pub fn parse(line: [u8], station: Station? = none) -> Request {
   text = line.utf8() else fail Rejection.command
   match text.words().list() {
     ["LOGIN", token] => :login(token)
     ["START" | "EXTEND", warning, issued, until, counties] =>
-      parse_bulletin(warning, issued, :in_force(parse_time(until)), counties)
-    ["CANCEL", warning, issued, counties] => parse_bulletin(warning, issued, :cancel, counties)
+      parse_bulletin(warning, issued, :in_force(parse_time(until)), counties, station)
+    ["CANCEL", warning, issued, counties] =>
+      parse_bulletin(warning, issued, :cancel, counties, station)
     ["UPGRADE", warning, stronger, issued, until, counties] => parse_bulletin(
       warning,
       issued,
       :upgrade(parse_warning(stronger), parse_time(until)),
       counties,
+      station,
     )
-    ["SUBSCRIBE", counties] => :subscribe(parse_counties(counties))
+    ["SUBSCRIBE", counties] => {
+      coverage = parse_counties(counties)
+      if station is some(listed) { listed.refuse_unlisted([], coverage) }
+      :subscribe(coverage)
+    }
     ["PING"] => :ping
     ["LOGIN" | "START" | "EXTEND" | "CANCEL" | "UPGRADE" | "SUBSCRIBE" | "PING", ..] =>
       fail Rejection.args
@@ -29,8 +36,16 @@ pub fn parse(line: [u8]) -> Request {
   }
 }
 
-fn parse_bulletin(warning: Str, issued: Str, action: Action, counties: Str) -> Request {
-  :publish(Bulletin(parse_warning(warning), parse_time(issued), action, parse_counties(counties)))
+fn parse_bulletin(
+  warning: Str,
+  issued: Str,
+  action: Action,
+  counties: Str,
+  station: Station?,
+) -> Request {
+  :publish(
+    Bulletin(parse_warning(warning), parse_time(issued), action, parse_counties(counties), station)
+  )
 }
 
 fn parse_warning(word: Str) -> Warning { names.parse_warning(word) else fail Rejection.warning }

@@ -1,3 +1,5 @@
+import ./samples
+
 const noon = "2027-01-09T12:00:00Z"
 const one = "2027-01-09T13:00:00Z"
 
@@ -59,4 +61,38 @@ test "a bulletin reads back as it was written, in any case" (
       and bulletin.warning == warning
       and bulletin.counties == [county]
   }
+}
+
+// Returns "OK" for a request that's accepted with the sample station file.
+fn reply_with_file(line: Str) -> Text {
+  _ = parse(line, samples.station()) catch reason { return reason.reply() }
+  "OK"
+}
+
+test "unlisted names are given in lower case, each once, in alphabetical order" {
+  command = each("START", "EXTEND")
+  expect reply_with_file("{command} Hail.watch.1 {noon} {one} Zed,adams,hail,ZED,clay")
+    == "ERR unlisted clay,hail,zed"
+  expect reply_with_file("{command} Flood.watch.1 {noon} {one} ADAMS,dona_ana") == "OK"
+}
+
+// A county isn't a hazard, and nor is either a channel or an on-air name.
+expect reply_with_file("START adams.watch.1 {noon} {one} flood") == "ERR unlisted adams,flood"
+expect reply_with_file("SUBSCRIBE north,adams,tornado") == "ERR unlisted north,tornado"
+
+expect reply_with_file("UPGRADE hail.watch.1 flood.warning.1 {noon} {one} adams")
+  == "ERR unlisted hail"
+
+expect reply_with_file("UPGRADE flood.watch.1 hail.warning.1 {noon} {one} clay")
+  == "ERR unlisted clay,hail"
+
+expect reply_with_file("CANCEL hail.watch.1 {noon} clay") == "OK"
+
+test "a malformed word comes before an unlisted name, and that before the ending and the level" {
+  expect reply_with_file("START hail.watch {noon} {one} clay") == "ERR warning"
+  expect reply_with_file("START hail.watch.1 noon {one} clay") == "ERR time"
+  expect reply_with_file("START hail.watch.1 {noon} {one} clay,") == "ERR county"
+  expect reply_with_file("SUBSCRIBE clay,a|b") == "ERR county"
+  expect reply_with_file("UPGRADE flood.warning.1 flood.watch.1 {noon} {each(noon, one)} clay")
+    == "ERR unlisted clay"
 }

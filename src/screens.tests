@@ -13,7 +13,7 @@ fn new_screen() -> Screen { Screen(["adams", "clay", "st_louis"]) }
 fn moment(at: Time) -> Moment { time.parse(model.text_of(at)) else panic("not a time") }
 
 fn reply_to(line: Str, edit state: State, now: Moment) -> Text {
-  request = protocol.parse(line) catch reason { return "ERR {reason.name}" }
+  request = protocol.parse(line) catch reason { return reason.reply() }
   :publish(bulletin) = request else panic("not a bulletin")
   if bulletin.is_from_future(now) { return "ERR future" }
   reply = receipts.receipt(state, bulletin, now)

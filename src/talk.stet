@@ -10,6 +10,7 @@ import ./protocol { Request, max_line_size }
 import ./rejection { Rejection }
 import ./screens { Screen }
 import ./state { State, database }
+import ./station { Station }
 
 // How soon a screen notices that the machine's clock has been set.
 const clock_check_interval = 1s
@@ -21,16 +22,20 @@ pub const options: listener.Options = listener.Options {
   shutdown_timeout: 4s,
 }
 
-pub fn handle_connection(edit connection: listener.Connection, tokens: config.Tokens) {
+pub fn handle_connection(
+  edit connection: listener.Connection,
+  tokens: config.Tokens,
+  station: Station?,
+) {
   // To hang up, this has to return. If it failed after a reply, the listener would reset the
   // connection, and the client would lose whatever it hadn't read.
-  answer_requests(edit connection, tokens) catch Rejection(reason) {
+  answer_requests(edit connection, tokens, station) catch Rejection(reason) {
     refuse(edit connection, reason)
   }
 }
 
 // Fails with a Rejection at a request that ends the connection.
-fn answer_requests(edit connection: listener.Connection, tokens: config.Tokens) {
+fn answer_requests(edit connection: listener.Connection, tokens: config.Tokens, station: Station?) {
   // **Only a forecaster.** The last token that was checked on this connection was a right one.
   claim before Forecaster.publish(_, _) {
     last auth_throttle.verify_token_text(_, _, _) returned :valid(_)
@@ -46,8 +51,11 @@ fn answer_requests(edit connection: listener.Connection, tokens: config.Tokens) 
     last read_request returned some(:publish(requested)) and requested == bulletin
   }
 
+  // Every request is read against the station file.
+  claim before read_request(_, used) { identical(used, station) }
+
   // A screen starts out empty, and covers the counties that it has just asked for.
-  claim before follow(_, screen) {
+  claim before follow(_, screen, _) {
     last read_request returned some(:subscribe(requested))
       and screen.coverage == requested
       and screen.board.is_empty()
@@ -60,7 +68,7 @@ fn answer_requests(edit connection: listener.Connection, tokens: config.Tokens) 
     }
 
     connection.mark_idle()  // A shutdown doesn't wait for a connection that is between requests.
-    request = read_request(edit connection)
+    request = read_request(edit connection, station)
     if not is_from_guest(request, forecaster) {
       pass = none
     } else if pass is none {
@@ -78,13 +86,13 @@ fn answer_requests(edit connection: listener.Connection, tokens: config.Tokens) 
         connection.send("{author.publish(bulletin)}\n")
         connection.flush()  // The reply mustn't wait while the next bulletin is saved.
       }
-      :subscribe(coverage) => follow(edit connection, Screen(coverage))
+      :subscribe(coverage) => follow(edit connection, Screen(coverage), station)
       :ping => connection.send("PONG\n")
     }
   }
 }
 
-// `request` is none if it was malformed.
+// `request` is none if it was refused as it was read.
 fn is_from_guest(request: Request?, forecaster: Forecaster?) -> Bool {
   match request {
     some(:login(_)) => false
@@ -100,18 +108,18 @@ fn admit_guest(edit connection: listener.Connection) -> Pass {
   }
 }
 
-// Returns none if the request was malformed, and has been refused.
-fn read_request(edit connection: listener.Connection) -> Request? {
+// Returns none if the request has been refused.
+fn read_request(edit connection: listener.Connection, station: Station?) -> Request? {
   // **Whole lines.** A request is everything up to a line ending, and never a line that's cut off.
   claim if succeeds and result is some(request) {
     last listener.Connection.read_line returned line
       and connection.consumed
         == old connection.consumed + line + listener.line_ending(connection.had_crlf)
-      and protocol.parse(line) == request
+      and protocol.parse(line, station) == request
   }
 
   line = connection.read_line(max_line_size)
-  protocol.parse(line) catch reason {
+  protocol.parse(line, station) catch reason {
     // The client may be speaking another protocol, so its later lines mustn't run as commands.
     if reason is :command { fail reason }
     refuse(edit connection, reason)
@@ -120,24 +128,24 @@ fn read_request(edit connection: listener.Connection) -> Request? {
 }
 
 fn refuse(edit connection: listener.Connection, reason: Rejection) {
-  connection.send("ERR {reason.name}\n")
+  connection.send("{reason.reply()}\n")
 }
 
 // Keeps a screen up to date until its connection ends. A slow one skips ahead to what's in force
 // now, so nothing queues up for it and it holds up nobody else.
-fn follow(edit connection: listener.Connection, take screen: Screen) {
+fn follow(edit connection: listener.Connection, take screen: Screen, station: Station?) {
   // **Nothing is left unsent.** A screen only waits once it has been sent its latest update.
-  claim before wait_until_stale(_, _) {
+  claim before wait_until_stale(_, _, _) {
     last catch_up returned update
       and last listener.Connection.send(_, sent) returned _
       and sent.ends_with(update)
   }
 
-  claim before wait_until_stale(_, _) { catch_up.calls.size == wait_until_stale.calls.size + 1 }
+  claim before wait_until_stale(_, _, _) { catch_up.calls.size == wait_until_stale.calls.size + 1 }
 
   connection.send("OK\n{catch_up(edit screen, is_first: true)}")
   loop {
-    wait_until_stale(edit connection, screen)
+    wait_until_stale(edit connection, screen, station)
     connection.send(catch_up(edit screen))
   }
 }
@@ -160,7 +168,7 @@ fn catch_up(edit screen: Screen, is_first: Bool = false) -> Text {
 
 // Returns when a bulletin or the time may have changed the screen's board, and answers its requests
 // meanwhile. Half a line from it doesn't hold up its updates.
-fn wait_until_stale(edit connection: listener.Connection, screen: Screen) {
+fn wait_until_stale(edit connection: listener.Connection, screen: Screen, station: Station?) {
   // No wait runs past a warning's end, and the clock is read again at least once a second.
   claim before listener.Connection.wait_for_more_input_or(_, _, limit, _) {
     last Clock.now returned now and 0s < limit <= screen.time_left(now) and limit <= 1s
@@ -182,7 +190,7 @@ fn wait_until_stale(edit connection: listener.Connection, screen: Screen) {
 
     input = connection.buffered()
     if not input.has('\n') and input.size <= max_line_size { continue }
-    match read_request(edit connection) else continue {
+    match read_request(edit connection, station) else continue {
       :ping => connection.send("PONG\n")
       :login(_) | :publish(_) | :subscribe(_) => refuse(edit connection, :subscribed)
     }
