@@ -2,7 +2,7 @@
 import ./names { County, Warning }
 import ./rejection { Rejection }
 import ./rulings { Ruling, max_duration }
-import ./station { Station }
+import ./station { Station, is_listed_before }
 
 // How far ahead of the broker's clock a forecaster's may be.
 const max_clock_skew = 1m
@@ -25,8 +25,11 @@ pub type Bulletin {
 }
   claim if @action.until() is some(until) { until <= @issued + max_duration }
 
-  // An upgrade never weakens a warning.
-  claim if @action is :upgrade(stronger, _) { stronger.level > @warning.level }
+  // An upgrade never lowers the level, and only keeps it for another hazard.
+  claim if @action is :upgrade(stronger, _) {
+    stronger.level > @warning.level
+      or (stronger.level == @warning.level and stronger.hazard != @warning.hazard)
+  }
 
 pub fn Bulletin.new(
   warning: Warning,
@@ -42,8 +45,10 @@ pub fn Bulletin.new(
     :upgrade(stronger, until) => 0s < until - issued <= 24h * 30
       and is_listed(station, warning, counties)
       and is_listed(station, stronger, counties)
-      and stronger.level > warning.level
+      and raises(station, warning, stronger)
   }
+
+  claim if succeeds and station is some(listed) { result.keeps_to(listed) }
 
   claim if succeeds {
     result.warning == warning
@@ -64,8 +69,45 @@ pub fn Bulletin.new(
     fail Rejection.ending
   }
 
-  if action is :upgrade(stronger, _) and stronger.level <= warning.level { fail Rejection.weaker }
+  if action is :upgrade(stronger, _) and not is_stronger(stronger, warning, station) {
+    fail Rejection.weaker
+  }
+
   Bulletin { warning, issued, action, counties }
+}
+
+// Without a station file, no hazard is more dangerous than another.
+fn is_stronger(stronger: Warning, weaker: Warning, file: Station?) -> Bool {
+  level_gain = stronger.level - weaker.level
+  danger_gain = if file is some(listed) {
+    station.rank(listed.hazards, weaker.hazard) - station.rank(listed.hazards, stronger.hazard)
+  } else {
+    0
+  }
+
+  level_gain >= 0 and danger_gain >= 0 and (level_gain > 0 or danger_gain > 0)
+}
+
+spec fn raises(station: Station?, from: Warning, to: Warning) -> Bool {
+  listed = station else return to.level > from.level
+  if to.hazard == from.hazard { return to.level > from.level }
+  to.level >= from.level and is_listed_before(listed.hazards, to.hazard, from.hazard)
+}
+
+// **The harm.** Nothing is put in force where no screen could see it or under a misspelled hazard,
+// and no upgrade makes things look safer than they did.
+pub spec fn Bulletin.keeps_to(self, station: Station) -> Bool {
+  if @action is :upgrade(stronger, _)
+      and (stronger.level < @warning.level
+        or is_listed_before(station.hazards, @warning.hazard, stronger.hazard)) {
+    return false
+  }
+
+  every county: County, warning: Warning {
+    if @says(county, warning)?.verdict is some(:until(_)) {
+      station.on_air_names.has(county) and station.hazards.has(warning.hazard)
+    }
+  }
 }
 
 spec fn is_listed(station: Station?, warning: Warning, counties: [County]) -> Bool {

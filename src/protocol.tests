@@ -96,3 +96,27 @@ test "a malformed word comes before an unlisted name, and that before the ending
   expect reply_with_file("UPGRADE flood.warning.1 flood.watch.1 {noon} {each(noon, one)} clay")
     == "ERR unlisted clay"
 }
+
+test "with a file, an upgrade raises the level, the danger or both, and lowers neither" {
+  cases: List<(Str, Str, Str)> = [
+    ("flood.watch.1", "flood.warning.1", "OK"),
+    ("severe_thunderstorm.warning.4", "tornado.warning.2", "OK"),
+    ("flood.watch.1", "tornado.emergency.1", "OK"),
+    ("tornado.warning.2", "tornado.warning.2", "ERR weaker"),
+    ("tornado.warning.2", "tornado.warning.3", "ERR weaker"),
+    ("tornado.warning.2", "tornado.watch.3", "ERR weaker"),
+    ("tornado.warning.2", "flood.warning.1", "ERR weaker"),
+    ("tornado.warning.2", "flood.emergency.1", "ERR weaker"),
+    ("flood.warning.1", "tornado.watch.1", "ERR weaker"),
+    ("tornado.warning.2", "flood.watch.1", "ERR weaker"),
+  ]
+  (from, to, reply) = cases[each(0..cases.size)]
+  expect reply_with_file("UPGRADE {from} {to} {noon} {one} boone") == reply
+}
+
+test "without a file, only the level counts" {
+  expect parse(
+    "UPGRADE severe_thunderstorm.warning.4 tornado.warning.2 {noon} {one} boone"
+  ) fails :weaker
+  expect parse("UPGRADE tornado.warning.2 flood.emergency.1 {noon} {one} boone") is :publish(_)
+}

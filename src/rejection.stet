@@ -7,7 +7,7 @@ pub type Rejection =
   | time                  // A time isn't in RFC 3339.
   | unlisted(List<Text>)  // These names aren't in the station file.
   | ending                // The warning doesn't end in the 30 days after the bulletin's issue time.
-  | weaker                // An upgrade's level isn't higher.
+  | weaker                // An upgrade raises neither level nor danger, or lowers one.
   | subscribed            // A screen can only send PING.
   | token                 // The token isn't a forecaster's.
   | login                 // Only a forecaster who has logged in can publish.

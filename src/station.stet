@@ -7,6 +7,13 @@ import ./rejection { Rejection }
 // These are listed most dangerous first.
 pub type Hazards = List<Name>
 
+// A lower rank is more dangerous. Hazards that aren't listed all share the last.
+pub fn rank(hazards: Hazards, hazard: Name) -> Int { hazards.find(hazard) else hazards.size }
+
+pub spec fn is_listed_before(hazards: Hazards, first: Name, second: Name) -> Bool {
+  hazards.find(first) is some(i) and hazards.find(second) is some(j) and i < j
+}
+
 pub data Station {
   hazards: Hazards = [],
   on_air_names: Map<County, Text> = Map(),

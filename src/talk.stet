@@ -51,8 +51,11 @@ fn answer_requests(edit connection: listener.Connection, tokens: config.Tokens, 
     last read_request returned some(:publish(requested)) and requested == bulletin
   }
 
-  // Every request is read against the station file.
+  // Every request is read against the station file, and no bulletin gets past it.
   claim before read_request(_, used) { identical(used, station) }
+  claim before Forecaster.publish(_, bulletin) {
+    if station is some(listed) { bulletin.keeps_to(listed) }
+  }
 
   // A screen starts out empty, and covers the counties that it has just asked for.
   claim before follow(_, screen, _) {
