@@ -1,14 +1,23 @@
+import tzdata
 import ./model { Alert, Picture, Place, Time }
+import ./samples
 
 // Each row is a county, a warning and its ending time on January 9.
-fn line_of(rows: [(Str, Str, Str)]) -> Text {
+fn board_of(rows: [(Str, Str, Str)]) -> Board {
   var board = Board()
   for (county, id, clock) in rows {
     warning = names.parse_warning(id) else panic("not a warning")
     board[(county, warning)] = time.parse("2027-01-09T{clock}Z") else panic("not a time")
   }
 
-  line(board)
+  board
+}
+
+fn line_of(rows: [(Str, Str, Str)]) -> Text { line(board_of(rows)) }
+
+fn groups_on(channel: Str, rows: [(Str, Str, Str)]) -> List<Text> {
+  text = channel_line(board_of(rows), samples.station().channels[channel])
+  text.split_text(" | ").map(part => copy part)
 }
 
 expect line_of([]) == "NO WARNINGS IN FORCE"
@@ -61,4 +70,62 @@ test "an ending time has its own month and day" {
   until = time.parse("2028-{month.zero_pad(2)}-{day.zero_pad(2)}T23:59:59.999999Z")
     else panic("not a time")
   expect short_time(until) == "{months[month - 1]} {day} 23:59:59.999999Z"
+}
+
+expect groups_on("north", []) == ["NO WARNINGS IN FORCE"]
+
+test "a channel's groups go by level, danger and end, with unlisted hazards last in their level" {
+  expect groups_on("north", [
+    ("adams", "tornado.watch.1", "21:00:00"),
+    ("adams", "wind.warning.1", "19:00:00"),
+    ("adams", "fog.warning.1", "20:00:00"),
+    ("adams", "flood.warning.1", "22:00:00"),
+    ("boone", "flood.warning.1", "21:00:00"),
+    ("adams", "tornado.warning.1", "23:00:00"),
+    ("adams", "hail.emergency.1", "23:00:00"),
+  ])
+    == [
+      "HAIL EMERGENCY until Jan 9 5:00 PM CST: ADAMS",
+      "TORNADO WARNING until Jan 9 5:00 PM CST: ADAMS",
+      "FLOOD WARNING until Jan 9 3:00 PM CST: BOONE",
+      "FLOOD WARNING until Jan 9 4:00 PM CST: ADAMS",
+      "FOG WARNING until Jan 9 2:00 PM CST: ADAMS",
+      "WIND WARNING until Jan 9 1:00 PM CST: ADAMS",
+      "TORNADO WATCH until Jan 9 3:00 PM CST: ADAMS",
+    ]
+}
+
+test "a channel names a county once for each hazard and level, under the latest end" {
+  expect groups_on("west", [
+    ("dona_ana", "flood.warning.1", "20:00:00"),
+    ("boone", "flood.warning.1", "20:00:00"),
+    ("boone", "flood.warning.2", "22:00:00"),
+    ("boone", "flood.warning.3", "22:00:00"),
+    ("boone", "flood.warning.4", "21:00:00"),
+    ("boone", "flood.watch.1", "19:00:00"),
+  ])
+    == [
+      "FLOOD WARNING until Jan 9 1:00 PM MST: DOÑA ANA",
+      "FLOOD WARNING until Jan 9 3:00 PM MST: BOONE",
+      "FLOOD WATCH until Jan 9 12:00 PM MST: BOONE",
+    ]
+}
+
+test "a local time has its own date and offset, and only the digits that it needs" {
+  cases: List<(Str, Str, Str)> = [
+    ("America/Chicago", "2027-01-01T05:59:00Z", "Dec 31 11:59 PM CST"),
+    ("America/Chicago", "2027-01-01T06:00:00Z", "Jan 1 12:00 AM CST"),
+    ("America/Chicago", "2027-01-09T18:00:10Z", "Jan 9 12:00:10 PM CST"),
+    ("America/Chicago", "2027-01-09T18:00:00.25Z", "Jan 9 12:00:00.250 PM CST"),
+    ("America/Chicago", "2027-03-14T07:59:59.999999Z", "Mar 14 1:59:59.999999 AM CST"),
+    ("America/Chicago", "2027-03-14T08:00:00Z", "Mar 14 3:00 AM CDT"),
+    ("America/Chicago", "2027-11-07T06:59:59.999999Z", "Nov 7 1:59:59.999999 AM CDT"),
+    ("America/Chicago", "2027-11-07T07:00:00Z", "Nov 7 1:00 AM CST"),
+    ("America/Chicago", "2090-07-04T17:00:00Z", "Jul 4 12:00 PM CDT"),
+    ("Asia/Kathmandu", "2028-02-28T18:15:00Z", "Feb 29 12:00 AM +0545"),
+    ("UTC", "2027-01-09T09:05:00.000001Z", "Jan 9 9:05:00.000001 AM UTC"),
+  ]
+  (name, utc, shown) = cases[each(0..cases.size)]
+  until = time.parse(utc) else panic("not a time")
+  expect local_time(until, tzdata.load(name) else panic("not a zone")) == shown
 }
