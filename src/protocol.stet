@@ -1,13 +1,18 @@
 // Reads requests. README.md describes the protocol.
 import time
 import ./bulletins { Action, Bulletin }
-import ./names { County, Warning }
+import ./names { County, Name, Warning }
 import ./rejection { Rejection }
 import ./station { Station }
 
 pub const max_line_size = 64 << 10
 
-pub type Request = login(token: Text) | publish(Bulletin) | subscribe(coverage: List<County>) | ping
+pub type Request =
+  | login(token: Text)
+  | publish(Bulletin)
+  | subscribe(coverage: List<County>)
+  | channel(Name)
+  | ping
 
 pub fn parse(line: [u8], station: Station? = none) -> Request {
   text = line.utf8() else fail Rejection.command
@@ -29,8 +34,9 @@ pub fn parse(line: [u8], station: Station? = none) -> Request {
       if station is some(listed) { listed.refuse_unlisted([], coverage) }
       :subscribe(coverage)
     }
+    ["CHANNEL", name] => :channel(parse_channel(name, station))
     ["PING"] => :ping
-    ["LOGIN" | "START" | "EXTEND" | "CANCEL" | "UPGRADE" | "SUBSCRIBE" | "PING", ..] =>
+    ["LOGIN" | "START" | "EXTEND" | "CANCEL" | "UPGRADE" | "SUBSCRIBE" | "CHANNEL" | "PING", ..] =>
       fail Rejection.args
     else => fail Rejection.command
   }
@@ -46,6 +52,22 @@ fn parse_bulletin(
   :publish(
     Bulletin(parse_warning(warning), parse_time(issued), action, parse_counties(counties), station)
   )
+}
+
+fn parse_channel(word: Str, station: Station?) -> Name {
+  claim succeeds
+    == (station is some(listed)
+      and names.parse_name(word) is some(name)
+      and listed.channels.has(name))
+  claim if succeeds { result == word.lower_ascii() }
+
+  if station is some(listed)
+      and names.parse_name(word) is some(name)
+      and listed.channels.has(name) {
+    return name
+  }
+
+  fail Rejection.unlisted([word.lower_ascii()])
 }
 
 fn parse_warning(word: Str) -> Warning { names.parse_warning(word) else fail Rejection.warning }

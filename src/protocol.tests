@@ -120,3 +120,9 @@ test "without a file, only the level counts" {
   ) fails :weaker
   expect parse("UPGRADE tornado.warning.2 flood.emergency.1 {noon} {one} boone") is :publish(_)
 }
+
+expect parse("CHANNEL North", samples.station()) == :channel("north")
+expect reply_with_file("CHANNEL East") == "ERR unlisted east"
+expect reply_with_file("CHANNEL Adams") == "ERR unlisted adams"
+expect reply_with_file("CHANNEL North!") == "ERR unlisted north!"
+expect parse(each("CHANNEL", "CHANNEL north west")) fails :args

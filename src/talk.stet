@@ -57,11 +57,13 @@ fn answer_requests(edit connection: listener.Connection, tokens: config.Tokens, 
     if station is some(listed) { bulletin.keeps_to(listed) }
   }
 
-  // A screen starts out empty, and covers the counties that it has just asked for.
+  // A screen starts out empty, and is for the counties or the channel that it has just asked for.
   claim before follow(_, screen, _) {
-    last read_request returned some(:subscribe(requested))
-      and screen.coverage == requested
-      and screen.board.is_empty()
+    last read_request returned some(request) and screen.board.is_empty() and match request {
+      :subscribe(requested) => screen.coverage == requested and screen.channel is none
+      :channel(name) => station?.channels.get(name) is some(channel) and screen.is_for(channel)
+      else => false
+    }
   }
 
   var forecaster: Forecaster? = none, pass: Pass? = none
@@ -90,6 +92,10 @@ fn answer_requests(edit connection: listener.Connection, tokens: config.Tokens, 
         connection.flush()  // The reply mustn't wait while the next bulletin is saved.
       }
       :subscribe(coverage) => follow(edit connection, Screen(coverage), station)
+      :channel(name) => {
+        channel = station?.channels.get(name) else panic("an unlisted channel has been refused")
+        follow(edit connection, Screen.for_channel(channel), station)
+      }
       :ping => connection.send("PONG\n")
     }
   }
@@ -99,7 +105,7 @@ fn answer_requests(edit connection: listener.Connection, tokens: config.Tokens, 
 fn is_from_guest(request: Request?, forecaster: Forecaster?) -> Bool {
   match request {
     some(:login(_)) => false
-    some(:subscribe(_)) => true
+    some(:subscribe(_) | :channel(_)) => true
     some(:publish(_) | :ping) | none => forecaster is none
   }
 }
@@ -195,7 +201,7 @@ fn wait_until_stale(edit connection: listener.Connection, screen: Screen, statio
     if not input.has('\n') and input.size <= max_line_size { continue }
     match read_request(edit connection, station) else continue {
       :ping => connection.send("PONG\n")
-      :login(_) | :publish(_) | :subscribe(_) => refuse(edit connection, :subscribed)
+      :login(_) | :publish(_) | :subscribe(_) | :channel(_) => refuse(edit connection, :subscribed)
     }
   }
 }

@@ -19,8 +19,11 @@ RESERVED = 16  # those that are kept for forecasters
 
 @contextlib.contextmanager
 def running_broker():
+    with open("station.txt", "w") as file:
+        file.write("HAZARD tornado\nCOUNTY adams ADAMS\nCOUNTY boone BOONE\nCHANNEL south UTC boone\n")
     broker = subprocess.Popen(
-        [os.environ["PROGRAM"], "--listen", f"127.0.0.1:{PORT}", "--data", tempfile.mkdtemp(dir=".")],
+        [os.environ["PROGRAM"], "--listen", f"127.0.0.1:{PORT}", "--data", tempfile.mkdtemp(dir="."),
+         "--station", "station.txt"],
         env={**os.environ, "FORECASTERS": f"ann:{TOKEN}", "STET_MEMORY": MEMORY},
         stdout=subprocess.PIPE,
     )
@@ -89,6 +92,9 @@ LOITERERS = [
     ("CANCEL nonsense\n", 1),
     ("SUBSCRIBE boone\n", 1),
     (f"LOGIN {TOKEN}\nSUBSCRIBE boone\n", 2),
+    ("CHANNEL east\n", 1),
+    ("CHANNEL south\n", 1),
+    (f"LOGIN {TOKEN}\nCHANNEL south\n", 2),
 ]
 
 
