@@ -5,7 +5,7 @@ import server/scenarios {
   checkpoint, close, count_writes_containing, kill, move_clock, power_loss, run_command,
   send_sigterm, set_disk_fault, start, stored_rows, wait, write_bytes, write_file,
 }
-import ./model { Cast, Model, Picture, Place, Sent, Time }
+import ./model { Cast, Listing, Model, Picture, Place, Sent, Time }
 import ./samples
 
 with scenarios
@@ -641,7 +641,8 @@ test "a screen that leaves an update unread for a minute is disconnected, and no
   })
 }
 
-const with_file: List<Text> = ["--listen", "127.0.0.1:8090", "--station", "station.txt"]
+const without_file: List<Text> = ["--listen", "127.0.0.1:8090"]
+const with_file: List<Text> = without_file + ["--station", "station.txt"]
 
 test "a bad station file stops the broker before it touches its data, and it says why" {
   with_broker(() => {
@@ -803,33 +804,42 @@ type Step =
   | send(Sent)
   | set_clock(Time)
   | cut_power
+  | edit_file(Listing?)
   | run_with_wrong_clock(error: Days, at_start: Bool)
 
 type Steps = List<Step> where it.size <= 30
 
-const channels: List<(Text, List<Place>)> = [
-  ("north", [:adams, :clay, :st_louis]),
-  ("south", [:clayton, :st_louis]),
-]
+// Returns each screen's name and counties. The one named "local" is the file's channel.
+fn screens_of(plain: Model) -> List<(Text, List<Place>)> {
+  var screens: List<(Text, List<Place>)> = [
+    ("north", plain.listed([:adams, :clay, :st_louis])),
+    ("south", plain.listed([:clayton, :st_louis])),
+  ]
+  if plain.file is not none { screens.push(("local", plain.listed(model.local_coverage))) }
+  screens
+}
 
 fn set_clock(to: Time) {
   move_clock((time.parse(model.text_of(to)) else panic("not a time")) - clock_now())
 }
 
 fn subscribe(connection: Str, coverage: [Place], plain: Model) {
-  reply = send(connection, "SUBSCRIBE {coverage.map(place => place.name).join(",")}")
+  is_channel = connection == "local"
+  counties = coverage.map(place => place.name).join(",")
+  reply = send(connection, if is_channel { "CHANNEL local" } else { "SUBSCRIBE {counties}" })
   lines = reply.lines().map(line => copy line)
   expect lines.first() == "OK"
-  plain.expect_update(coverage, Picture(), lines[1..])
+  plain.expect_update(coverage, Picture(), lines[1..], is_channel)
 }
 
-fn disconnect() {
-  for connection in ["ann", "north", "south"] { close(connection) }
+fn disconnect(plain: Model) {
+  close("ann")
+  for (name, _) in screens_of(plain) { close(name) }
 }
 
 fn reconnect(plain: Model) {
   log_in("ann")
-  for (name, coverage) in channels { subscribe(name, coverage, plain) }
+  for (name, coverage) in screens_of(plain) { subscribe(name, coverage, plain) }
 }
 
 test "the running broker matches the model, and wakes a screen just when its board changes" (
@@ -839,7 +849,7 @@ test "the running broker matches the model, and wakes a screen just when its boa
   with_broker(() => {
     var plain = Model(cast)
     set_clock(plain.now)
-    for (name, coverage) in channels { subscribe(name, coverage, plain) }
+    for (name, coverage) in screens_of(plain) { subscribe(name, coverage, plain) }
 
     for step in steps {
       before = copy plain
@@ -852,14 +862,22 @@ test "the running broker matches the model, and wakes a screen just when its boa
         }
         :cut_power => {
           power_loss()
-          disconnect()
+          disconnect(plain)
           start([])
+          reconnect(plain)
+        }
+        :edit_file(listing) => {
+          power_loss()
+          disconnect(plain)
+          plain.file = listing
+          if listing is some(file) { write_file("station.txt", file.text()) }
+          start(if listing is none { without_file } else { with_file })
           reconnect(plain)
         }
 
         // Once the clock has been put right, nothing has changed.
         :run_with_wrong_clock(error, at_start) => {
-          disconnect()
+          disconnect(plain)
           if at_start { power_loss() }
           move_clock(24h * error)
           if at_start { start([]) }
@@ -869,15 +887,25 @@ test "the running broker matches the model, and wakes a screen just when its boa
         }
       }
 
-      for (name, coverage) in channels {
+      for (name, coverage) in screens_of(plain) {
         if plain.picture(coverage) == before.picture(coverage) {
           expect receive(name) == []
         } else {
-          plain.expect_update(coverage, before.picture(coverage), receive(name))
+          plain.expect_update(
+            coverage,
+            before.picture(coverage),
+            receive(name),
+            is_channel: name == "local",
+          )
         }
       }
     }
 
-    subscribe("newcomer", Place.all, plain)
+    subscribe("newcomer", plain.listed(Place.all), plain)
+
+    // What the file left out is still there.
+    plain.file = none
+    start(without_file)
+    subscribe("last", Place.all, plain)
   })
 }

@@ -3,11 +3,11 @@
 // written from README.md and NOTES.md, and uses none of the broker's code.
 
 // Counties and hazards are in alphabetical order, and levels go from weakest to strongest.
-pub table Place | title: Str {
-  adams         | "ADAMS"
-  clay          | "CLAY"
-  clayton       | "CLAYTON"
-  st_louis      | "ST LOUIS"
+pub table Place | title: Str | on_air: Str {
+  adams         | "ADAMS"    | "West_Adams"
+  clay          | "CLAY"     | "CLAY  CO."
+  clayton       | "CLAYTON"  | "Cañón"
+  st_louis      | "ST LOUIS" | "#1 ST. LOUIS"
 }
 
 pub table Hazard | title: Str {
@@ -29,17 +29,18 @@ pub data Alert { hazard: Hazard, level: Level, number: Number }
 pub fn Alert.id(self) -> Text { "{@hazard.name}.{@level.name}.{@number}" }
 
 // A time is a position in this list. Neither a date's text on the ticker nor the time of day is
-// enough to put them in order. They span less than 30 days, so nothing is forgotten.
-const times: [(Str, Str); 9] = [
-  ("2026-12-29T22:00:00Z", "Dec 29 22:00Z"),
-  ("2026-12-30T09:00:00Z", "Dec 30 09:00Z"),
-  ("2026-12-30T18:30:00Z", "Dec 30 18:30Z"),
-  ("2026-12-31T06:00:00Z", "Dec 31 06:00Z"),
-  ("2026-12-31T23:00:10Z", "Dec 31 23:00:10Z"),
-  ("2027-01-01T00:00:00Z", "Jan 1 00:00Z"),
-  ("2027-01-01T15:00:00Z", "Jan 1 15:00Z"),
-  ("2027-01-09T15:00:00Z", "Jan 9 15:00Z"),
-  ("2027-01-10T06:00:00Z", "Jan 10 06:00Z"),
+// enough to put them in order. They span less than 30 days, so nothing is forgotten. The last
+// column is the time in Chicago.
+const times: [(Str, Str, Str); 9] = [
+  ("2026-12-29T22:00:00Z", "Dec 29 22:00Z", "Dec 29 4:00 PM CST"),
+  ("2026-12-30T09:00:00Z", "Dec 30 09:00Z", "Dec 30 3:00 AM CST"),
+  ("2026-12-30T18:30:00Z", "Dec 30 18:30Z", "Dec 30 12:30 PM CST"),
+  ("2026-12-31T06:00:00Z", "Dec 31 06:00Z", "Dec 31 12:00 AM CST"),
+  ("2026-12-31T23:00:10Z", "Dec 31 23:00:10Z", "Dec 31 5:00:10 PM CST"),
+  ("2027-01-01T00:00:00Z", "Jan 1 00:00Z", "Dec 31 6:00 PM CST"),
+  ("2027-01-01T15:00:00Z", "Jan 1 15:00Z", "Jan 1 9:00 AM CST"),
+  ("2027-01-09T15:00:00Z", "Jan 9 15:00Z", "Jan 9 9:00 AM CST"),
+  ("2027-01-10T06:00:00Z", "Jan 10 06:00Z", "Jan 10 12:00 AM CST"),
 ]
 
 pub type Time = Int where 0 <= it <= 8
@@ -67,6 +68,26 @@ pub fn Sent.line(self, cast: Cast) -> Text {
   }
 }
 
+// A station file, which may leave out some hazards and a county. It has one channel, `local`.
+pub data Listing { picks: [Hazard; 4], left_out: Place? }
+
+// Clay's name is the start of Clayton's, which isn't covered.
+pub const local_coverage: List<Place> = [:adams, :clay, :st_louis]
+
+// These are most dangerous first.
+fn Listing.hazards(self) -> List<Hazard> { Set.of(@picks).keys() }
+
+pub fn Listing.text(self) -> Text {
+  covered = local_coverage.filter(place => place != @left_out)
+  var text = "CHANNEL local America/Chicago {covered.map(place => place.name).join(",")}\n"
+  for hazard in @hazards() { text.add("HAZARD {hazard.name}\n") }
+  for place in Place.all.reversed() {
+    if place != @left_out { text.add("COUNTY {place.name} {place.on_air}\n") }
+  }
+
+  text
+}
+
 type Fate = lasts(Time) | canceled | upgraded
 
 // What one bulletin said about one warning in one county.
@@ -84,7 +105,12 @@ fn Entry.turn(self) -> (Int, Int, Int) {
 // The ending time of each warning that a screen shows.
 pub type Picture = Map<(Place, Alert), Time>
 
-pub type Model { cast: Cast, pub now: Time = latest_issue, history: List<Entry> = [] }
+pub type Model {
+  cast: Cast,
+  pub now: Time = latest_issue,
+  pub file: Listing? = none,
+  history: List<Entry> = [],
+}
 
 pub fn Model.new(cast: Cast) -> Model { Model { cast } }
 
@@ -108,11 +134,45 @@ pub fn Model.picture(self, coverage: [Place]) -> Picture {
   picture
 }
 
+// Returns those of the counties that a screen may ask for.
+pub fn Model.listed(self, places: [Place]) -> List<Place> {
+  places.filter(place => place != @file?.left_out)
+}
+
+fn Model.typos(self, sent: Sent) -> List<Text> {
+  file = @file else return []
+  named: List<Role> = match sent.kind {
+    :start | :extend => [sent.role]
+    :upgrade(stronger) => [sent.role, stronger]
+    :cancel => return []
+  }
+
+  var typos = Set<Text>()
+  for role in named {
+    if not file.picks.has(@cast[role].hazard) { typos.add(@cast[role].hazard.name) }
+  }
+
+  for place in sent.places {
+    if place == file.left_out { typos.add(place.name) }
+  }
+
+  typos.keys().sorted()
+}
+
+fn Model.is_upgrade(self, from: Alert, to: Alert) -> Bool {
+  file = @file else return Int(to.level) > Int(from.level)
+  if (to.level, to.hazard) == (from.level, from.hazard) { return false }
+  first_listed = file.hazards().first_where(hazard => hazard == from.hazard or hazard == to.hazard)
+  Int(to.level) >= Int(from.level) and first_listed == to.hazard
+}
+
 // Returns the forecaster's reply.
 pub fn Model.publish(edit self, sent: Sent) -> Text {
   alert = @cast[sent.role]
+  typos = @typos(sent)
+  if not typos.is_empty() { return "ERR unlisted {typos.join(",")}" }
   if sent.kind is not :cancel and sent.until <= sent.issued { return "ERR ending" }
-  if sent.kind is :upgrade(stronger) and Int(@cast[stronger].level) <= Int(alert.level) {
+  if sent.kind is :upgrade(stronger) and not @is_upgrade(alert, @cast[stronger]) {
     return "ERR weaker"
   }
 
@@ -145,7 +205,13 @@ fn part(word: Str, places: [Text]) -> Text {
 }
 
 // Checks all the lines of an update, for a screen that showed `before`.
-pub fn Model.expect_update(self, coverage: [Place], before: Picture, lines: [Text]) {
+pub fn Model.expect_update(
+  self,
+  coverage: [Place],
+  before: Picture,
+  lines: [Text],
+  is_channel: Bool = false,
+) {
   after = @picture(coverage)
   var shows = List<Text>(), drops = List<Text>()
   for (place, alert), until in after {
@@ -168,7 +234,11 @@ pub fn Model.expect_update(self, coverage: [Place], before: Picture, lines: [Tex
   expect lines.size == shows.size + drops.size + 1
   expect lines[..shows.size].sorted() == shows.sorted()
   expect lines[shows.size..lines.size - 1].sorted() == drops.sorted()
-  expect lines.last() == "TICKER {ticker(after)}"
+  if is_channel and @file is some(file) {
+    expect lines.last() == "TICKER {channel_ticker(after, file)}"
+  } else {
+    expect lines.last() == "TICKER {ticker(after)}"
+  }
 }
 
 pub fn ticker(picture: Picture) -> Text {
@@ -188,4 +258,24 @@ pub fn ticker(picture: Picture) -> Text {
   }
 
   if groups.is_empty() { "NO WARNINGS IN FORCE" } else { groups.join(" | ") }
+}
+
+pub fn channel_ticker(picture: Picture, file: Listing) -> Text {
+  var groups = List<Text>()
+  for level in Level.all.reversed() {
+    for hazard in file.hazards() + Hazard.all.filter(other => not file.picks.has(other)) {
+      for time in 0..=8 {
+        places = Place.all.filter(place => last_end(picture, place, hazard, level) == time)
+        if places.is_empty() { continue }
+        titles = places.map(place => place.on_air).join(", ")
+        groups.push("{hazard.title} {level.title} until {times[time].2}: {titles}")
+      }
+    }
+  }
+
+  if groups.is_empty() { "NO WARNINGS IN FORCE" } else { groups.join(" | ") }
+}
+
+fn last_end(picture: Picture, place: Place, hazard: Hazard, level: Level) -> Time? {
+  [1, 2].filter_map(number => picture.get((place, Alert { hazard, level, number }))).max()
 }

@@ -15,6 +15,6 @@ pub const file = """
   CHANNEL west America/Denver dona_ana,boone
   """
 
-pub fn station() -> Station {
-  station_file.parse(file) catch _ { panic("not a station file") }
+pub fn station(text: Str = file) -> Station {
+  station_file.parse(text) catch _ { panic("not a station file") }
 }

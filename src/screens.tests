@@ -1,8 +1,10 @@
 // Compares the rules with the model in model.tests, with a screen that reads only now and then.
 import time
-import ./model { Cast, Model, Picture, Place, Sent, Time }
+import ./model { Cast, Listing, Model, Picture, Place, Sent, Time }
 import ./protocol
 import ./receipts
+import ./samples
+import ./station { Station }
 
 type Step = send(Sent) | set_clock(Time) | let_screen_read
 
@@ -12,8 +14,8 @@ const coverage: List<Place> = [:adams, :clay, :st_louis]
 fn new_screen() -> Screen { Screen(["adams", "clay", "st_louis"]) }
 fn moment(at: Time) -> Moment { time.parse(model.text_of(at)) else panic("not a time") }
 
-fn reply_to(line: Str, edit state: State, now: Moment) -> Text {
-  request = protocol.parse(line) catch reason { return reason.reply() }
+fn reply_to(line: Str, edit state: State, now: Moment, file: Station? = none) -> Text {
+  request = protocol.parse(line, file) catch reason { return reason.reply() }
   :publish(bulletin) = request else panic("not a bulletin")
   if bulletin.is_from_future(now) { return "ERR future" }
   reply = receipts.receipt(state, bulletin, now)
@@ -48,5 +50,26 @@ test "replies, an old screen and a new one all match the model" (cast: Cast, ste
 
     var newcomer = new_screen()
     plain.expect_update(coverage, Picture(), read_update(edit newcomer, state, moment(plain.now)))
+  }
+}
+
+test "as the file is edited, replies, a channel and a subscriber all match the model" (
+  cast: Cast,
+  editions: List<(Listing, List<Sent>)>,
+) {
+  var state = State(), plain = Model(cast)
+  now = moment(plain.now)
+  for (listing, bulletins) in editions {
+    plain.file = listing
+    file = samples.station(listing.text())
+    covered = plain.listed(model.local_coverage)
+    var on_air = Screen.for_channel(file.channels["local"])
+    var subscriber = Screen(on_air.coverage), before = Picture()
+    for sent in bulletins {
+      expect reply_to(sent.line(cast), edit state, now, file) == plain.publish(sent)
+      plain.expect_update(covered, before, read_update(edit on_air, state, now), is_channel: true)
+      plain.expect_update(covered, before, read_update(edit subscriber, state, now))
+      before = plain.picture(covered)
+    }
   }
 }

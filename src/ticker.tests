@@ -1,5 +1,5 @@
 import tzdata
-import ./model { Alert, Picture, Place, Time }
+import ./model { Alert, Listing, Picture, Place, Time }
 import ./samples
 
 // Each row is a county, a warning and its ending time on January 9.
@@ -53,7 +53,7 @@ test "a time has only the digits that it needs" {
   expect line_of([("adams", "fog.advisory.1", clock)]) == "FOG ADVISORY until Jan 9 {shown}Z: ADAMS"
 }
 
-test "the ticker matches the model's" (rows: List<(Place, Alert, Time)>) {
+fn board_and_picture(rows: [(Place, Alert, Time)]) -> (Board, Picture) {
   var board = Board(), picture = Picture()
   for (place, alert, until) in rows {
     warning = names.parse_warning(alert.id()) else panic("not a warning")
@@ -61,7 +61,18 @@ test "the ticker matches the model's" (rows: List<(Place, Alert, Time)>) {
     picture[(place, alert)] = until
   }
 
+  (board, picture)
+}
+
+test "the ticker matches the model's" (rows: List<(Place, Alert, Time)>) {
+  (board, picture) = board_and_picture(rows)
   expect line(board) == model.ticker(picture)
+}
+
+test "a channel's ticker matches the model's" (rows: List<(Place, Alert, Time)>, file: Listing) {
+  channel = samples.station(file.text()).channels["local"]
+  (board, picture) = board_and_picture(rows.filter(row => channel.on_air_names.has(row.0.name)))
+  expect channel_line(board, channel) == model.channel_ticker(picture, file)
 }
 
 test "an ending time has its own month and day" {
