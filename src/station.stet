@@ -14,11 +14,7 @@ pub spec fn is_listed_before(hazards: Hazards, first: Name, second: Name) -> Boo
   hazards.find(first) is some(i) and hazards.find(second) is some(j) and i < j
 }
 
-pub data Station {
-  hazards: Hazards = [],
-  on_air_names: Map<County, Text> = Map(),
-  channels: Map<Name, Channel> = Map(),
-}
+pub data Station { hazards: Hazards, on_air_names: Map<County, Text>, channels: Map<Name, Channel> }
 
 // All that a channel's screen needs. `on_air_names` has just the counties that it covers.
 pub data Channel { zone: Zone, hazards: Hazards, on_air_names: Map<County, Text> }

@@ -4,7 +4,7 @@ import tzdata
 import unicode
 import server/config
 import ./names { County, Name }
-import ./station { Channel, Station }
+import ./station { Channel, Hazards, Station }
 
 table Problem     | message: Str {
   not_utf8        | "this isn't UTF-8"
@@ -25,7 +25,8 @@ data Invalid { problem: Problem, line_number: Int? = none }
 data ChannelLine { line_number: Int, name: Name, zone: Text, counties: List<County> }
 
 type Draft {
-  station: Station = Station {},
+  hazards: Hazards = [],
+  on_air_names: Map<County, Text> = Map(),
   used_on_air: Set<Text> = Set(),
   channel_lines: List<ChannelLine> = [],
 }
@@ -45,22 +46,31 @@ pub fn load(path: Path) -> Station {
 }
 
 pub fn parse(contents: [u8]) -> Station {
+  // A channel only covers listed counties, and goes by the file's on-air names and hazards.
+  claim if succeeds {
+    every _, channel in result.channels {
+      channel.hazards == result.hazards
+        and every county, name in channel.on_air_names { result.on_air_names.get(county) == name }
+    }
+  }
+
   var draft = Draft {}
   for index, bytes in (contents.strip_prefix("\u{feff}") else contents).split('\n').list() {
     line_number = index + 1
     draft.add_line(bytes, line_number) catch problem { fail Invalid { problem, line_number } }
   }
 
-  var station = draft.station
+  var channels = Map<Name, Channel>()
   for line in draft.channel_lines {
-    add_channel(edit station, line) catch problem {
-      fail Invalid { problem, line_number: line.line_number }
-    }
+    line_number = line.line_number
+    if channels.has(line.name) { fail Invalid { problem: :repeated_name, line_number } }
+    channel = draft.channel(line) catch problem { fail Invalid { problem, line_number } }
+    channels[line.name] = channel
   }
 
-  if station.hazards.is_empty() { fail Invalid { problem: :no_hazard } }
-  if station.on_air_names.is_empty() { fail Invalid { problem: :no_county } }
-  station
+  if draft.hazards.is_empty() { fail Invalid { problem: :no_hazard } }
+  if draft.on_air_names.is_empty() { fail Invalid { problem: :no_county } }
+  Station { hazards: draft.hazards, on_air_names: draft.on_air_names, channels }
 }
 
 fn Draft.add_line(edit self, bytes: [u8], line_number: Int) {
@@ -69,8 +79,8 @@ fn Draft.add_line(edit self, bytes: [u8], line_number: Int) {
   match line.words().list() {
     ["HAZARD", name] => {
       hazard = parse_name(name)
-      if @station.hazards.has(hazard) { fail Problem.repeated_name }
-      @station.hazards.push(hazard)
+      if @hazards.has(hazard) { fail Problem.repeated_name }
+      @hazards.push(hazard)
     }
     ["COUNTY", name, ..] => {
       rest = line.trim_start().trim_prefix("COUNTY").trim_start().trim_prefix(name)
@@ -88,20 +98,26 @@ fn Draft.add_line(edit self, bytes: [u8], line_number: Int) {
 
 fn Draft.add_county(edit self, county: County, on_air_name: Str) {
   if not is_on_air_name(on_air_name) { fail Problem.bad_on_air_name }
-  if @station.on_air_names.has(county) { fail Problem.repeated_name }
+  if @on_air_names.has(county) { fail Problem.repeated_name }
   if not @used_on_air.add(on_air_name) { fail Problem.repeated_on_air }
-  @station.on_air_names[county] = on_air_name
+  @on_air_names[county] = on_air_name
 }
 
-fn add_channel(edit station: Station, line: ChannelLine) {
-  if station.channels.has(line.name) { fail Problem.repeated_name }
+fn Draft.channel(self, line: ChannelLine) -> Channel {
+  claim if succeeds {
+    result.hazards == @hazards and every county: County {
+      result.on_air_names.get(county)
+        == if line.counties.has(county) { @on_air_names.get(county) } else { none }
+    }
+  }
+
   zone = tzdata.load(line.zone) else fail Problem.unknown_zone
   var on_air_names = Map<County, Text>()
   for county in line.counties {
-    on_air_names[county] = station.on_air_names.get(county) else fail Problem.unlisted_county
+    on_air_names[county] = @on_air_names.get(county) else fail Problem.unlisted_county
   }
 
-  station.channels[line.name] = Channel { zone, hazards: station.hazards, on_air_names }
+  Channel { zone, hazards: @hazards, on_air_names }
 }
 
 fn parse_name(word: Str) -> Name { names.parse_name(word) else fail Problem.bad_name }

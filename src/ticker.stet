@@ -12,6 +12,9 @@ data Heading { level: Level, hazard: Name, until: Moment }
 
 data Group { heading: Heading, counties: List<County> }
 
+// What a channel's ticker mentions just once.
+data Kind { county: County, hazard: Name, level: Level }
+
 const all_clear = "NO WARNINGS IN FORCE"
 
 pub fn line(board: Board) -> Text { join(groups_in_order(board, hazards: []).map(describe)) }
@@ -61,15 +64,38 @@ fn channel_groups(board: Board, hazards: Hazards) -> List<Group> {
 
 // Leaves out each warning that's outlasted by another of its hazard and level in its county.
 fn last_to_end(board: Board) -> Board {
-  var ends = Map<(County, Name, Level), Moment>()
-  for (county, warning), until in board {
-    kind = (county, warning.hazard, warning.level)
+  claim every key, until in result { board.get(key) == until }
+  claim every key, until in board {
+    any kept, end in result { kind_of(kept) == kind_of(key) and end >= until }
+  }
+
+  claim every key, until in result {
+    every other, end in result { kind_of(other) != kind_of(key) or end == until }
+  }
+
+  ends = last_ends(board)
+  var lasting = board
+  lasting.retain((key, until) => ends.get(kind_of(key)) == until)
+  lasting
+}
+
+fn last_ends(board: Board) -> Map<Kind, Moment> {
+  claim every key, until in board { result.get(kind_of(key)) is some(end) and end >= until }
+  claim every kind, end in result {
+    any key, until in board { kind_of(key) == kind and until == end }
+  }
+
+  var ends = Map<Kind, Moment>()
+  for key, until in board {
+    kind = kind_of(key)
     ends[kind] = max(ends.get(kind) else until, until)
   }
 
-  var lasting = board
-  lasting.retain((key, until) => ends.get((key.0, key.1.hazard, key.1.level)) == until)
-  lasting
+  ends
+}
+
+fn kind_of(key: (County, Warning)) -> Kind {
+  Kind { county: key.0, hazard: key.1.hazard, level: key.1.level }
 }
 
 fn groups_in_order(board: Board, hazards: Hazards) -> List<Group> {
