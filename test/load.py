@@ -1,8 +1,9 @@
 #!/usr/bin/env python3
-# Runs the built broker on real sockets and a real clock: with many screens, with a full store, and
-# across a kill. The test runner sets PROGRAM and PORT.
+# Runs the built broker on real sockets and a real clock: with many screens, with a full store, across
+# a kill, and with station files. The test runner sets PROGRAM and PORT.
 import datetime
 import os
+import pathlib
 import secrets
 import socket
 import subprocess
@@ -12,11 +13,12 @@ PORT = int(os.environ["PORT"])
 TOKEN = secrets.token_hex(16)
 MAX_RULINGS = 250_000
 MAX_LINE = 64 << 10
+EXAMPLE = pathlib.Path(__file__).resolve().parent.parent / "example.station"
 
 
-def start_broker():
+def start_broker(*options):
     broker = subprocess.Popen(
-        [os.environ["PROGRAM"], "--listen", f"127.0.0.1:{PORT}"],
+        [os.environ["PROGRAM"], "--listen", f"127.0.0.1:{PORT}", *options],
         env={**os.environ, "FORECASTERS": f"ann:{TOKEN}"},
         stdout=subprocess.PIPE,
     )
@@ -32,7 +34,7 @@ def from_now(seconds):
 class Client:
     def __init__(self, first_line):
         self.socket = socket.create_connection(("127.0.0.1", PORT), timeout=60)
-        self.input = self.socket.makefile()
+        self.input = self.socket.makefile(encoding="utf-8")
         assert self.ask(first_line) == "OK"
 
     def ask(self, line):
@@ -46,8 +48,8 @@ class Client:
 
 
 class Screen(Client):
-    def __init__(self, counties):
-        super().__init__("SUBSCRIBE " + ",".join(counties))
+    def __init__(self, counties=None, channel=None):
+        super().__init__(f"CHANNEL {channel}" if channel else "SUBSCRIBE " + ",".join(counties))
         self.shown = {}
         self.read_update()
 
@@ -155,6 +157,34 @@ def upgrades_at_the_limit():
     assert upgrade("ice.watch.1", "clay") == "OK changed=clay"
 
 
+def write_large_station(counties):
+    lines = [f"HAZARD hazard_{i}" for i in range(1_000)] + ["HAZARD wind"]
+    lines += [f"COUNTY {county} Cañón {county}" for county in counties]
+    lines.append("CHANNEL all America/Denver " + ",".join(counties))
+    pathlib.Path("large.station").write_text("\n".join(lines), encoding="utf-8")
+
+
+def largest_channel(subscriber, counties):
+    channel = Screen(channel="all")
+    assert channel.shown == subscriber.shown
+    named = [name for group in channel.ticker.split(" | ") for name in group.split(": ")[1].split(", ")]
+    assert sorted(named) == [f"Cañón {county}" for county in counties]
+
+
+def most_typos():
+    typos = [f"x{i:04x}" for i in range(10_900)]
+    line = f"START wind.watch.0 {from_now(0)} {from_now(60)} {','.join(reversed(typos))}"
+    assert Client(f"LOGIN {TOKEN}").ask(line.ljust(MAX_LINE)) == "ERR unlisted " + ",".join(typos)
+
+
+def example_station():
+    screen = Screen(channel="north")
+    Client(f"LOGIN {TOKEN}").ask(f"START tornado.warning.1 {from_now(0)} {from_now(60)} st_louis")
+    screen.read_update()
+    assert screen.ticker.startswith("TORNADO WARNING until ")
+    assert screen.ticker.endswith(("M CST: ST. LOUIS", "M CDT: ST. LOUIS"))
+
+
 def timed(name, work):
     began = time.time()
     result = work()
@@ -188,5 +218,15 @@ try:
 
     broker.terminate()
     assert broker.wait(30) == 0
+
+    write_large_station(counties)
+    broker = timed("starting with a large station file", lambda: start_broker("--station", "large.station"))
+    timed("the largest channel", lambda: largest_channel(screen, counties))
+    timed("the most typos", most_typos)
+    broker.kill()
+    broker.wait()
+
+    broker = start_broker("--data", "fresh", "--station", EXAMPLE)
+    example_station()
 finally:
     broker.kill()
