@@ -29,6 +29,35 @@ At noon, the screen reads:
     DROP boone tornado.watch.1 upgraded
     TICKER TORNADO WARNING until Jan 9 12:30:01Z: BOONE | TORNADO WATCH until Jan 9 14:00Z: ADAMS
 
+## The station file
+`--station FILE` lists the station's hazards, counties and channels. With it, typos are refused, an upgrade may be to a more dangerous hazard, and a channel's ticker is ready to go on air. To try [example.station](example.station), stop the first broker, and in the same shell run:
+
+    FORECASTERS=ann:$TOKEN tmp/main --listen 127.0.0.1:7400 --data tmp/example --station example.station &
+    sleep 1
+    exec 3<> /dev/tcp/127.0.0.1/7400 4<> /dev/tcp/127.0.0.1/7400
+    echo "CHANNEL north" >&3
+    echo "LOGIN $TOKEN" >&4
+    echo "START tornado.warning.1 $(at now) $(at '30 min') boone,st_louis" >&4
+    timeout 1 cat <&3
+
+At noon in Chicago, the screen's last line is:
+
+    TICKER TORNADO WARNING until Jan 9 12:30 PM CST: BOONE, ST. LOUIS
+
+The file is UTF-8, with LF or CRLF endings. Blank lines and lines that begin with `#` are skipped, and the others may be in any order:
+
+    HAZARD name
+    COUNTY name on-air name
+    CHANNEL name zone counties
+
+- Hazards are listed most dangerous first. Names, a channel's too, are written as in the protocol.
+- An on-air name is the rest of its line, trimmed. It can't be empty, or contain `,`, `:`, `|` or a control character.
+- A zone is an IANA name, with its own capitals, such as `America/Chicago`. The zones' rules are built into the broker, so if the law on clocks changes, build it again with a newer Stet.
+
+The broker won't start if the file is unreadable, or has a malformed line, an unknown zone, a repeated hazard, county, channel or on-air name, a channel with an unlisted county, no hazard or no county. It then exits with 2, leaves its data untouched, and says why on standard error, with the line's number if there is one.
+
+The file is read once, so restart the broker after you edit it. That never changes a saved warning.
+
 ## The protocol
 A request is one line of up to 64 KB. `PING` gets `PONG` at any time.
 - A **warning** is `hazard.level.number`. From weakest to strongest, the levels are `advisory`, `watch`, `warning` and `emergency`.
@@ -44,6 +73,8 @@ A request is one line of up to 64 KB. `PING` gets `PONG` at any time.
 
 For each warning in each county, the bulletin with the latest `issued` time decides, whenever it arrives. So it's always safe to send one again. EXTEND gives the counties that it names a new ending time, and may add new ones. `until` has to be in the 30 days after `issued`, and `issued` at most a minute ahead of the broker's clock.
 
+An UPGRADE has to raise the level. With a station file, it has to raise the level, the hazard's danger or both, and lower neither.
+
 The reply comes once the bulletin is on disk, and says what it did, as in `OK changed=clay unchanged=boone late=adams`. In a `late` county, another bulletin overrules this one, or one half of this upgrade.
 
 ### Screens
@@ -53,38 +84,52 @@ The reply comes once the bulletin is on disk, and says what it did, as in `OK ch
     DROP county warning canceled|upgraded|expired
     TICKER text
 
+`CHANNEL name` is the same as SUBSCRIBE with that channel's counties, apart from the ticker:
+- Times are in the channel's zone, by the offset that applies at the ending time. Seconds and fractions only appear if they aren't zero.
+- Counties have their on-air names, in the order of their protocol names.
+- Groups go by level, strongest first, then the hazard's danger, then ending time. Hazards that are no longer listed follow the listed ones of their level, alphabetically.
+- A county with several warnings of one hazard and level is named once for them, under the latest end.
+
 ### Errors
 A refused request gets `ERR` and a word, and changes nothing. src/rejection.stet explains the words, apart from these:
 - `full`: there's no room in memory, on the disk or in the store, which holds 250,000 pairs of a warning and a county.
 - `down`: the bulletin may or may not have been saved, so send it again.
 - `too_long` and `busy`: the line is over 64 KB, or there are too many connections. The last 16 connections are kept for forecasters whose first request is LOGIN.
 
+With a station file, a START, EXTEND, UPGRADE or SUBSCRIBE that names an unlisted county or hazard is refused whole, with those names in alphabetical order, as in `ERR unlisted booone,tornadoe`. CANCEL takes any name. An unknown channel, or any without a file, gets `ERR unlisted` and its name.
+
 The broker hangs up after `command`, `token`, `login`, `too_long` and `busy`, without losing any earlier reply.
 
 ## What's proved
 These take the library's word for how its store, its connections and its check of a token work. `stet prove --list-claims` prints the claims.
 
+**The station file.** Reading its lines, refusing a bad one, and that main hands it to each connection are only tested. The proofs below go by the lists as they were read.
+- A channel only covers listed counties, and has the file's on-air names and order of hazards.
+
 **Bulletins.** Which word of a line is which, and reading its times and its warning, are only tested.
 - Only a whole line is published, never one that was cut off, and its counties are exactly the ones that were written.
 - A bulletin is only published on a connection whose latest token was a forecaster's, and no other code publishes one.
-- A bulletin is refused for its times or levels exactly when it breaks the rules above.
+- A bulletin is refused for its times, its strength or an unlisted name exactly when it breaks the rules above. The unlisted names that are found are all of them and no others, each once and in order. Which error comes first is only tested.
+- With a station file, no bulletin that's published starts or extends a warning for an unlisted county or hazard, and no upgrade lowers the danger.
 - A bulletin decides wherever it's the newest. It changes nothing in a county that it doesn't name, or about a warning that it doesn't name.
 - A bulletin never changes what a newer one ruled, so a late one revives nothing. Two accepted bulletins leave the same result in either order, even in a tie.
-- An upgrade is to a higher level. Each of its counties gets the stronger warning, unless a bulletin that's at least as new has ruled on that warning there.
+- An upgrade never lowers the level, and without a station file it raises it. Each of its counties gets the stronger warning, unless a bulletin that's at least as new has ruled on that warning there.
 - A bulletin is one change to the store, and its reply only says `OK` if the store confirmed that change. Sending that reply, and that the change survives a crash, are only tested.
 - Whether a county counts as `changed`, `unchanged` or `late` agrees with what the bulletin does there, at the time of saving. Writing that out is only tested.
 - What a bulletin ruled is only forgotten once neither it nor any older bulletin can be in force again, provided that the clock isn't then set back. Whatever the clock says, nothing is forgotten until the store holds over 100,000 pairs, and that many are kept. That they're the newest, and that anything is forgotten at all, are only tested.
 
 **Screens.** The text of each line, and joining the lines into an update, are only tested.
-- A screen starts out empty, and covers exactly the counties that it asked for.
+- A screen starts out empty, and covers exactly the counties that it asked for, or those of its channel. So a channel's screen has the same warnings as one that subscribed to its counties. Refusing a SUBSCRIBE for an unlisted county is only tested.
 - The changes that are worked out for a screen leave it with exactly the warnings in force in its counties, whatever it showed before, and include nothing that it already knew. So an old screen and a new one that catch up at the same moment show the same.
 - A screen that counts as up to date has exactly the warnings in force, whatever has been published and wherever the clock has been set. It never waits for news past the end of one of its warnings, or for over a second without reading the clock. That the store wakes it when a bulletin leaves it behind is only tested.
 - After its first update, a screen gets one exactly when its warnings have changed, and that's handed to its connection before it waits again.
 - An update's SHOW and DROP lines are those changes and no others, and every SHOW comes before any DROP. So a screen has every warning that's in force before it loses any. A DROP says `canceled` or `upgraded` exactly when that's what the deciding bulletin did.
 
-**The ticker.** Writing its groups out as text, with their dates, is only tested.
-- A county is under a hazard, level and ending time exactly when the screen has such a warning for it. No group is empty or repeated, and none names a county twice.
-- Groups are in order of level, hazard and ending time, and each one's counties are in order.
+**The ticker.** Which of the two a screen is sent, and writing the groups out as text, with their dates, zones and on-air names, are only tested.
+- On SUBSCRIBE's, a county is under a hazard, level and ending time exactly when the screen has such a warning for it.
+- On a channel's, a county is named once for each hazard and level that the screen has for it, under the time when the last of those ends, and nowhere else. That includes hazards that are no longer listed.
+- No group is empty or repeated, and none names a county twice.
+- Groups are in order of level, hazard and ending time, and each one's counties are in order. A channel's hazards are in the file's order, with unlisted ones last. That SUBSCRIBE's are all alphabetical, even with a file, is only tested.
 
 ## What's checked at run time
 - The store refuses any change that goes back to an older ruling or forgets a recent one. It's also proved that the broker makes no such change.
@@ -92,6 +137,8 @@ These take the library's word for how its store, its connections and its check o
 
 ## What's only tested
 - The text of requests, replies, updates and the ticker. A plain model (src/model.tests) checks these on generated bulletins, with three hazards, all four levels and several days. It also checks the running broker as its clock is moved, even by years, and its power fails, and that a screen is woken for each change and expiry.
+- That editing, adding or removing the station file loses, ends and revives nothing. The model's runs restart the broker with generated files, and compare a channel's screen as well.
+- Local times, including both changes of the clocks, and that a bad station file leaves the data untouched.
 - That a confirmed bulletin survives a crash or a power failure, that an upgrade is saved whole or not at all, and that nobody hears of a bulletin before it's on disk.
 - That a full store or disk refuses an upgrade whole, and leaves the weaker warning standing.
 - Connections that are cut, stall or meet a shutdown partway through a bulletin.
