@@ -129,7 +129,7 @@ These take the library's word for how its store, its connections and its check o
 - On SUBSCRIBE's, a county is under a hazard, level and ending time exactly when the screen has such a warning for it.
 - On a channel's, a county is named once for each hazard and level that the screen has for it, under the time when the last of those ends, and nowhere else. That includes hazards that are no longer listed.
 - No group is empty or repeated, and none names a county twice.
-- Groups are in order of level, hazard and ending time, and each one's counties are in order. A channel's hazards are in the file's order, with unlisted ones last. That SUBSCRIBE's are all alphabetical, even with a file, is only tested.
+- Groups are in order of level, hazard and ending time, and each one's counties are in order. SUBSCRIBE's hazards are alphabetical, and a channel's are in the file's order, with unlisted ones last.
 
 ## What's checked at run time
 - The store refuses any change that goes back to an older ruling or forgets a recent one. It's also proved that the broker makes no such change.

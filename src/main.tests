@@ -697,6 +697,18 @@ test "a request with a typo is refused whole, and the connection stays open" {
   })
 }
 
+test "a typo is reported before who sent it or when, as a weaker upgrade is" {
+  with_station(() => {
+    typo = "START tornado.warning.3 {at("21:30")} {at("22:00")} booone"
+    expect send("ann", typo) == "ERR unlisted booone"
+    expect send("stranger", "{typo}\nPING") == "ERR unlisted booone\nPONG"
+
+    _ = send("screen", "CHANNEL north")
+    expect send("screen", "SUBSCRIBE booone\nCHANNEL east\nSUBSCRIBE boone")
+      == "ERR unlisted booone\nERR unlisted east\nERR subscribed"
+  })
+}
+
 const storm_group = "SEVERE THUNDERSTORM WARNING until Jan 9 3:45 PM CST"
 const tornado_group = "TORNADO WARNING until Jan 9 3:30 PM CST: BOONE"
 

@@ -17,7 +17,14 @@ data Kind { county: County, hazard: Name, level: Level }
 
 const all_clear = "NO WARNINGS IN FORCE"
 
-pub fn line(board: Board) -> Text { join(groups_in_order(board, hazards: []).map(describe)) }
+pub fn line(board: Board) -> Text {
+  // No hazard is ranked here, so they're all in alphabetical order.
+  claim before groups_in_order(grouped, hazards) {
+    identical(grouped, board) and hazards.is_empty()
+  }
+
+  join(groups_in_order(board, hazards: []).map(describe))
+}
 
 pub fn channel_line(board: Board, channel: Channel) -> Text {
   join(channel_groups(board, channel.hazards).map(entry => describe_on_air(entry, channel)))
