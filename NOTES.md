@@ -1,11 +1,9 @@
 # Notes
 
 ## Open questions
-The ticket for the station file left these open, so they were decided without the owner.
-- **Does `unlisted` come before `ending`?** Yes, since each word of such a bulletin is well formed. Like `weaker`, it also comes before `login`, `subscribed` and `future`.
-- **What does a CHANNEL with a malformed name get?** `ERR unlisted` and that word, since no channel has it.
-- **When is an on-air name repeated?** Only when it's written in exactly the same way, so `Adams` and `ADAMS` may both be listed.
-- **Who sees a saved warning in a county that has been taken out of the file?** Nobody, since no screen can ask for that county. It can still be canceled, and it shows again if the county is put back before it ends.
+The ticket for the star left these open, so they were decided without the owner.
+- **Does a star cover a county that the warning hasn't reached yet?** Yes, or rule 2 would break. A bulletin that's no newer than the star is `late` in every county, even if the star got `OK unchanged=*`. So a star with a wrong number also overrules an older START of that number that's still on its way.
+- **Does a star count toward the store's 250,000 pairs?** No, so it works when the store is full. The latest star for each warning is kept until 30 days after it was issued, and for as long as it's among the newest 100,000 stars.
 
 ## Rules that must always hold
 1. Canceling a warning for one county leaves it standing in the others.
@@ -18,9 +16,12 @@ The ticket for the station file left these open, so they were decided without th
 8. A channel's screen has exactly the warnings of one that subscribed to the same counties.
 9. With a station file, no bulletin starts or extends a warning for an unlisted county or hazard.
 10. Editing the station file never loses, ends or revives a saved warning.
+11. A CANCEL with a star touches no other warning, not even one with the same hazard and level, or the one that this warning was upgraded to.
+12. A CANCEL with a star takes effect in all of its counties together or in none, even across a crash.
 
 ## Other rules
 - A bulletin is newer by the issue time that its forecaster wrote in it. At the same instant, an ending beats a start or an extension, an upgrade beats a cancellation of the weaker warning, and the later of two ending times wins.
+- A CANCEL with a star counts as one that names every county, listed or not. Its reply names just those where the warning was in force, and is `OK unchanged=*` if there are none.
 - A newer bulletin may bring a warning back in the counties that it names, even one that was upgraded. Only a late one can't.
 - START and EXTEND have the same effect, since either may arrive first. So an EXTEND can start a warning, or bring its end forward.
 - An UPGRADE starts the stronger warning in every county that it names, even one that never had the weaker.
@@ -41,5 +42,9 @@ The ticket for the station file left these open, so they were decided without th
 - On any ticker, warnings with the same hazard and level count as the same, since viewers don't see their numbers.
 - SUBSCRIBE's ticker is in order of level, strongest first, then hazard, then ending time. Hazards and counties are in alphabetical order, even with a station file.
 - Without a station file there's no list of counties or hazards, so a misspelled name is just another name. With one, only CANCEL may use an unlisted name, so a warning whose hazard has been taken out can't be upgraded either.
+- `unlisted` comes before `ending`, since each word of such a bulletin is well formed. Like `weaker`, it also comes before `login`, `subscribed` and `future`.
+- A CHANNEL with a malformed name gets `ERR unlisted` and that word.
+- No screen sees a saved warning in a county that has been taken out of the file. It can still be canceled, and it shows again if the county is put back before it ends.
+- An on-air name is only repeated if it's written in exactly the same way, so `Adams` and `ADAMS` may both be listed.
 - In the station file, a line's first word is in capitals, and a comment's `#` is its very first character. A byte order mark is ignored. A channel may repeat a county, as SUBSCRIBE may.
 - What a bulletin ruled takes up room until 30 days after it was issued, and for as long as it's among the newest 100,000 pairs. When the store is full, a bulletin that names any new pair of a warning and a county is refused whole, and the others still work.
