@@ -69,6 +69,7 @@ A request is one line of up to 64 KB. `PING` gets `PONG` at any time.
     START warning issued until counties
     EXTEND warning issued until counties
     CANCEL warning issued counties
+    CANCEL warning issued *
     UPGRADE warning stronger-warning issued until counties
 
 For each warning in each county, the bulletin with the latest `issued` time decides, whenever it arrives. So it's always safe to send one again. EXTEND gives the counties that it names a new ending time, and may add new ones. `until` has to be in the 30 days after `issued`, and `issued` at most a minute ahead of the broker's clock.
@@ -76,6 +77,13 @@ For each warning in each county, the bulletin with the latest `issued` time deci
 An UPGRADE has to raise the level. With a station file, it has to raise the level, the hazard's danger or both, and lower neither.
 
 The reply comes once the bulletin is on disk, and says what it did, as in `OK changed=clay unchanged=boone late=adams`. In a `late` county, another bulletin overrules this one, or one half of this upgrade.
+
+A CANCEL with `*` cancels that one warning everywhere, even if its county or hazard has been taken out of the station file. It gives way to a newer bulletin, and overrules an older one that arrives later, in any county. Its reply names just the counties where the warning was in force: `changed` where it has now ended, and `late` where a newer bulletin keeps it in force. If there are none, the reply is `OK unchanged=*`, so check the number.
+
+    CANCEL tornado.watch.1 2027-01-09T20:30:00Z *
+    OK changed=adams,boone late=st_louis
+
+The star has to stand alone, and only CANCEL takes it. Any other star among counties gets `ERR county`.
 
 ### Screens
 `SUBSCRIBE counties` gets `OK` and an update with all that's in force there, and then another update whenever that changes. A screen starts out empty on each connection. An update is any number of SHOW lines, then any number of DROP lines, and always a TICKER line last.

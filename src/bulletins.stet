@@ -17,12 +17,23 @@ fn Action.until(self) -> Moment? {
   }
 }
 
+// `:everywhere` is written as a star, and means every county, even one that nobody has named yet.
+pub type Area = counties(List<County>) | everywhere
+
+pub fn Area.has(self, county: County) -> Bool {
+  match self {
+    :counties(named) => named.has(county)
+    :everywhere => true
+  }
+}
+
 pub type Bulletin {
   pub readonly warning: Warning,
   pub readonly issued: Moment,
   pub readonly action: Action,
-  pub readonly counties: List<County>,
+  pub readonly area: Area,
 }
+  claim if @area is :everywhere { @action is :cancel }
   claim if @action.until() is some(until) { until <= @issued + max_duration }
 
   // An upgrade never lowers the level, and only keeps it for another hazard.
@@ -35,14 +46,17 @@ pub fn Bulletin.new(
   warning: Warning,
   issued: Moment,
   action: Action,
-  counties: List<County>,
+  area: Area,
   station: Station? = none,
 ) -> Bulletin {
   // A bulletin is refused for just these reasons, and is otherwise taken as it was written.
   claim succeeds == match action {
-    :in_force(until) => 0s < until - issued <= 24h * 30 and is_listed(station, warning, counties)
+    :in_force(until) => 0s < until - issued <= 24h * 30
+      and area is :counties(counties)
+      and is_listed(station, warning, counties)
     :cancel => true
     :upgrade(stronger, until) => 0s < until - issued <= 24h * 30
+      and area is :counties(counties)
       and is_listed(station, warning, counties)
       and is_listed(station, stronger, counties)
       and raises(station, warning, stronger)
@@ -54,10 +68,12 @@ pub fn Bulletin.new(
     result.warning == warning
       and result.issued == issued
       and result.action == action
-      and result.counties == counties
+      and result.area == area
   }
 
-  if station is some(listed) {
+  if area is :everywhere and action is not :cancel { fail Rejection.county }
+
+  if station is some(listed) and area is :counties(counties) {
     match action {
       :in_force(_) => listed.refuse_unlisted([warning.hazard], counties)
       :upgrade(stronger, _) => listed.refuse_unlisted([warning.hazard, stronger.hazard], counties)
@@ -73,7 +89,7 @@ pub fn Bulletin.new(
     fail Rejection.weaker
   }
 
-  Bulletin { warning, issued, action, counties }
+  Bulletin { warning, issued, action, area }
 }
 
 // Without a station file, no hazard is more dangerous than another.
@@ -120,8 +136,10 @@ pub fn Bulletin.is_from_future(self, now: Moment) -> Bool { @issued > now + max_
 
 // What this bulletin rules in each of its counties.
 pub fn Bulletin.rulings(self) -> List<(Warning, Ruling)> {
-  claim every county in @counties {
-    every pair in result { @says(county, pair.0) == pair.1 }
+  claim every county: County {
+    if @area.has(county) {
+      every pair in result { @says(county, pair.0) == pair.1 }
+    }
   }
 
   claim every county: County, warning: Warning {
@@ -141,7 +159,7 @@ pub fn Bulletin.rulings(self) -> List<(Warning, Ruling)> {
 
 // The same for proofs, of any one warning in any one county.
 pub spec fn Bulletin.says(self, county: County, warning: Warning) -> Ruling? {
-  if not @counties.has(county) { return none }
+  if not @area.has(county) { return none }
   issued = @issued
   match @action {
     :in_force(until) if warning == @warning => Ruling { issued, verdict: :until(until) }

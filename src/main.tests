@@ -810,6 +810,89 @@ test "without a station file, any name will do, danger doesn't count, and there 
   })
 }
 
+test "a star cancels a warning wherever it has spread, and nothing else" {
+  with_station(() => {
+    write_file("station.txt", "{samples.file}\nCOUNTY clay CLAY\n")
+    start([])
+    log_in("bo")
+    _ = send("north", "CHANNEL north")
+    for (bulletin, counties) in [
+      ("START tornado.watch.1 {at("20:00")} {at("23:00")}", "adams,boone,clay"),
+      ("EXTEND tornado.watch.1 {at("20:10")} {at("23:00")}", "st_louis"),
+      ("START tornado.watch.2 {at("20:15")} {at("23:30")}", "boone"),
+      ("START flood.warning.1 {at("20:20")} {at("22:00")}", "adams"),
+      ("CANCEL tornado.watch.1 {at("20:25")}", "clay"),
+    ] {
+      expect send("bo", "{bulletin} {counties}") == "OK changed={counties}"
+    }
+
+    _ = receive("north")
+    watch_in_boone = "TORNADO WATCH until Jan 9 5:30 PM CST: BOONE"
+    expect send("bo", "CANCEL tornado.watch.1 {at("20:30")} *") == "OK changed=adams,boone,st_louis"
+    expect receive("north") == [
+      "DROP adams tornado.watch.1 canceled",
+      "DROP boone tornado.watch.1 canceled",
+      "DROP st_louis tornado.watch.1 canceled",
+      "TICKER FLOOD WARNING until Jan 9 4:00 PM CST: ADAMS | {watch_in_boone}",
+    ]
+
+    // A repeat or a wrong number stands out.
+    expect send("bo", "CANCEL tornado.watch.1 {at("20:30")} *") == "OK unchanged=*"
+    expect send("bo", "CANCEL tornado.watch.9 {at("20:30")} *") == "OK unchanged=*"
+    expect receive("north") == []
+
+    // A star gives way to a newer bulletin, whichever arrives first.
+    flood_in_boone = "FLOOD WARNING until Jan 9 4:30 PM CST: BOONE"
+    expect send("bo", "EXTEND flood.warning.1 {at("20:50")} {at("22:30")} boone")
+      == "OK changed=boone"
+    _ = receive("north")
+    expect send("bo", "CANCEL flood.warning.1 {at("20:40")} *") == "OK changed=adams late=boone"
+    expect receive("north")
+      == ["DROP adams flood.warning.1 canceled", "TICKER {flood_in_boone} | {watch_in_boone}"]
+
+    watch_in_st_louis = "TORNADO WATCH until Jan 9 5:00 PM CST: ST. LOUIS"
+    expect send("bo", "START tornado.watch.1 {at("20:55")} {at("23:00")} st_louis")
+      == "OK changed=st_louis"
+    expect receive("north") == [
+      "SHOW st_louis tornado.watch.1 {at("23:00")}",
+      "TICKER {flood_in_boone} | {watch_in_st_louis} | {watch_in_boone}",
+    ]
+
+    // It doesn't follow an upgrade.
+    expect send("bo", "UPGRADE tornado.watch.2 tornado.warning.5 {at("20:56")} {at("21:30")} boone")
+      == "OK changed=boone"
+    _ = receive("north")
+    expect send("bo", "CANCEL tornado.watch.2 {at("20:57")} *") == "OK unchanged=*"
+    expect receive("north") == []
+    expect ticker_on("north") == "{tornado_group} | {flood_in_boone} | {watch_in_st_louis}"
+
+    times = "{at("20:58")} {at("23:00")}"
+    for misplaced in [
+      "CANCEL flood.warning.1 {at("20:58")} boone,*",
+      "SUBSCRIBE *",
+      "START flood.warning.1 {times} *",
+      "EXTEND flood.warning.1 {times} *",
+      "UPGRADE flood.warning.1 flood.emergency.1 {times} *",
+    ] {
+      expect send("bo", misplaced) == "ERR county"
+    }
+
+    expect send("bo", "CANCEL flood.warning.1 {at("21:02")} *") == "ERR future"
+    expect send("stranger", "CANCEL flood.warning.1 {at("20:58")} *") == "ERR login"
+    expect receive("north") == []
+
+    // It reaches a county that has been taken out of the file.
+    expect send("bo", "START flood.watch.3 {times} clay,dona_ana") == "OK changed=clay,dona_ana"
+    write_file("station.txt", samples.file)
+    start([])
+    log_in("cy")
+    expect send("cy", "CANCEL flood.watch.3 {at("20:59")} *") == "OK changed=clay,dona_ana"
+    kill()
+    start(without_file)
+    expect send("screen", "SUBSCRIBE clay,dona_ana") == "OK\n{all_clear}"
+  })
+}
+
 type Days = Int where -4_000 <= it <= 4_000
 
 type Step =

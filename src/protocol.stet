@@ -1,6 +1,6 @@
 // Reads requests. README.md describes the protocol.
 import time
-import ./bulletins { Action, Bulletin }
+import ./bulletins { Action, Area, Bulletin }
 import ./names { County, Name, Warning }
 import ./rejection { Rejection }
 import ./station { Station }
@@ -50,7 +50,7 @@ fn parse_bulletin(
   station: Station?,
 ) -> Request {
   :publish(
-    Bulletin(parse_warning(warning), parse_time(issued), action, parse_counties(counties), station)
+    Bulletin(parse_warning(warning), parse_time(issued), action, parse_area(counties), station)
   )
 }
 
@@ -73,6 +73,10 @@ fn parse_channel(word: Str, station: Station?) -> Name {
 fn parse_warning(word: Str) -> Warning { names.parse_warning(word) else fail Rejection.warning }
 
 fn parse_time(word: Str) -> Moment { time.parse(word) else fail Rejection.time }
+
+fn parse_area(word: Str) -> Area {
+  if word == "*" { :everywhere } else { :counties(parse_counties(word)) }
+}
 
 // Returns the counties in alphabetical order, each once.
 fn parse_counties(word: Str) -> List<County> {

@@ -5,7 +5,7 @@ const one = "2027-01-09T13:00:00Z"
 
 test "counties are sorted, in lower case and without repeats" {
   expect parse("START flood.watch.1 {noon} {one} Clay,adams,CLAY") is :publish(bulletin)
-    and bulletin.counties == ["adams", "clay"]
+    and bulletin.area == :counties(["adams", "clay"])
 }
 
 expect parse("") fails :command
@@ -59,9 +59,18 @@ test "a bulletin reads back as it was written, in any case" (
   } else {
     expect parse(line) is :publish(bulletin)
       and bulletin.warning == warning
-      and bulletin.counties == [county]
+      and bulletin.area == :counties([county])
   }
 }
+
+expect parse("CANCEL flood.watch.1 {noon} *") is :publish(bulletin) and bulletin.area is :everywhere
+
+expect parse(
+  "CANCEL flood.watch.1 {noon} {each("boone,*", "*,boone", "*,*", "**", "*,", ",*", "b*")}"
+) fails :county
+
+expect parse("CANCEL flood.watch.1 {noon} * boone") fails :args
+expect parse("CANCEL {each("*", "flood.watch.*")} {noon} *") fails :warning
 
 // Returns "OK" for a request that's accepted with the sample station file.
 fn reply_with_file(line: Str) -> Text {
@@ -87,6 +96,14 @@ expect reply_with_file("UPGRADE flood.watch.1 hail.warning.1 {noon} {one} clay")
   == "ERR unlisted clay,hail"
 
 expect reply_with_file("CANCEL hail.watch.1 {noon} clay") == "OK"
+expect reply_with_file("CANCEL hail.watch.1 {noon} *") == "OK"
+
+test "a misplaced star is a malformed county, which comes before the other faults" {
+  command = each("START", "EXTEND", "UPGRADE hail.warning.1")
+  line = "{command} hail.watch.1 {noon} {each(noon, one)} *"
+  expect parse(line) fails :county
+  expect reply_with_file(line) == "ERR county"
+}
 
 test "a malformed word comes before an unlisted name, and that before the ending and the level" {
   expect reply_with_file("START hail.watch {noon} {one} clay") == "ERR warning"

@@ -12,8 +12,10 @@ type Effect =
 
 // Returns a line such as `OK changed=adams,boone late=clay`. Call it before publishing.
 pub fn receipt(before: State, bulletin: Bulletin, now: Moment) -> Text {
-  counties_by_effect =
-    bulletin.counties.group_by(county => effect_in(county, before, bulletin, now))
+  reported = counties_to_report(before, bulletin, now)
+  if reported.is_empty() { return "OK unchanged=*" }
+
+  counties_by_effect = reported.group_by(county => effect_in(county, before, bulletin, now))
   var line = "OK"
   for effect in Effect.all {
     counties = counties_by_effect.get(effect) else continue
@@ -21,6 +23,13 @@ pub fn receipt(before: State, bulletin: Bulletin, now: Moment) -> Text {
   }
 
   line
+}
+
+fn counties_to_report(before: State, bulletin: Bulletin, now: Moment) -> List<County> {
+  match bulletin.area {
+    :counties(named) => named
+    :everywhere => before.counties_in_force(bulletin.warning, now)
+  }
 }
 
 fn effect_in(county: County, before: State, bulletin: Bulletin, now: Moment) -> Effect {
@@ -54,7 +63,7 @@ pub fn effect_is_what_happens(
 ) -> ProofOnly<Bool> {
   claim result
 
-  if not bulletin.counties.has(county) { return proof_only(true) }
+  if not bulletin.area.has(county) { return proof_only(true) }
   before = copy state
   effect = effect_in(county, before, bulletin, now)
   state.publish(bulletin)

@@ -3,7 +3,7 @@ pub type Rejection =
   | command               // There's no such command.
   | args                  // It has the wrong number of arguments.
   | warning               // A warning isn't written as HAZARD.LEVEL.NUMBER.
-  | county                // A county's name is malformed.
+  | county                // A county's name is malformed, or a star is misplaced.
   | time                  // A time isn't in RFC 3339.
   | unlisted(List<Text>)  // These names aren't in the station file.
   | ending                // The warning doesn't end in the 30 days after the bulletin's issue time.

@@ -25,6 +25,10 @@ RulingIndexes is store.Indexes<(County, Warning), Ruling> {
 pub type State {
   rulings: store.Table<(County, Warning), Ruling, store.InMemory, RulingIndexes> =
     store.Table(max_rows: max_rulings),
+
+  // When each warning was last canceled everywhere, by a star. That's the ruling in every county
+  // that has none of its own, so a late bulletin can't take the warning to a new one.
+  stars: store.Table<Warning, Moment> = store.Table(),
 }
 
 pub fn State.new() -> State { State {} }
@@ -46,6 +50,20 @@ pub State is saved_state.Stored {
     kept_newest_stands =
       tx.keeps_rule("a ruling stands until it's outranked or too old to matter", newest_stands)
     proved require kept_newest_stands
+
+    latest_star_stands = after.stars.all_changes(
+      before.stars,
+      (_, earlier, later) => match (earlier, later) {
+        (none, _) => true
+        (some(replaced), some(issued)) => replaced <= issued
+        (some(removed), none) => cancellation(removed).can_be_forgotten(tx.now)
+      },
+    )
+    kept_latest_star_stands = tx.keeps_rule(
+      "a star stands until there's a later one or it's too old to matter",
+      latest_star_stands,
+    )
+    proved require kept_latest_star_stands
   }
 }
 
@@ -73,7 +91,7 @@ pub fn State.publish(edit self, bulletin: Bulletin) {
 
   // **Other counties.** A bulletin changes nothing in a county that it doesn't name.
   claim every county: County, warning: Warning {
-    if not bulletin.counties.has(county) {
+    if not bulletin.area.has(county) {
       @ruling(county, warning) == (old self).ruling(county, warning)
     }
   }
@@ -96,14 +114,35 @@ pub fn State.publish(edit self, bulletin: Bulletin) {
 
   // **Upgrades.** Each county gets the stronger warning, unless a newer bulletin has ruled on that.
   claim if bulletin.action is :upgrade(stronger, until) {
-    every county in bulletin.counties {
-      @ruling(county, stronger)?.verdict == :until(until)
+    every county: County {
+      not bulletin.area.has(county)
+        or @ruling(county, stronger)?.verdict == :until(until)
         or ((old self).ruling(county, stronger) is some(newer) and newer.issued >= bulletin.issued)
     }
   }
 
-  for (warning, ruling) in bulletin.rulings() { @record(warning, ruling, bulletin.counties) }
+  match bulletin.area {
+    :counties(counties) => {
+      for (warning, ruling) in bulletin.rulings() { @record(warning, ruling, counties) }
+    }
+    :everywhere => @cancel_everywhere(bulletin.warning, bulletin.issued)
+  }
 }
+
+fn State.cancel_everywhere(edit self, warning: Warning, issued: Moment) {
+  claim every county: County, other: Warning {
+    @ruling(county, other) == hear(
+      (old self).ruling(county, other),
+      if other == warning { cancellation(issued) } else { none },
+    )
+  }
+
+  // This includes where it seems to be over, since the clock may yet be set back.
+  @record(warning, cancellation(issued), @counties_of(warning))
+  @stars.put(warning, max(issued, @stars.get(warning) else issued))
+}
+
+fn cancellation(issued: Moment) -> Ruling { Ruling { issued, verdict: :canceled } }
 
 fn State.record(edit self, warning: Warning, ruling: Ruling, counties: [County]) {
   claim every county: County, other: Warning {
@@ -114,7 +153,7 @@ fn State.record(edit self, warning: Warning, ruling: Ruling, counties: [County])
   }
 
   for county in counties {
-    @rulings.put((county, warning), merge(@rulings.get((county, warning)), ruling))
+    @rulings.put((county, warning), merge(@ruling(county, warning), ruling))
   }
 }
 
@@ -144,7 +183,30 @@ pub fn State.forget_old_rulings(edit self, now: Moment, limit: Size, keep: Size)
 }
 
 pub fn State.ruling(self, county: County, warning: Warning) -> Ruling? {
-  @rulings.get((county, warning))
+  @rulings.get((county, warning)) else @stars.get(warning).map(issued => cancellation(issued))
+}
+
+// Returns the counties that have a ruling of their own on this warning, in alphabetical order. It
+// reads every key, since only a star needs this, and an index would slow down every bulletin.
+fn State.counties_of(self, warning: Warning) -> List<County> {
+  claim every county: County { result.has(county) == @rulings.has((county, warning)) }
+
+  var counties = List<County>()
+  for row in @rulings.all() {
+    (county, other) = row.key()
+    if other == warning { counties.push(county) }
+  }
+
+  counties
+}
+
+// These are in alphabetical order.
+pub fn State.counties_in_force(self, warning: Warning, now: Moment) -> List<County> {
+  claim every county: County {
+    result.has(county) == (@in_force_until(county, warning, now) is not none)
+  }
+
+  @counties_of(warning).filter(county => @ruling(county, warning)?.in_force_until(now) is not none)
 }
 
 pub fn State.board(self, coverage: [County], now: Moment) -> Board {
