@@ -553,6 +553,77 @@ test "a cancellation is remembered after a restart" {
   })
 }
 
+test "after a restart, a star still keeps a late bulletin out of a county that it never reached" {
+  with_broker(() => {
+    if each(true, false) {
+      publish("START flood.watch.1 {at("11:00")} {at("15:00")} adams")
+    }
+
+    publish("CANCEL flood.watch.1 {at("11:20")} *")
+    power_loss()
+    start([])
+    log_in("bo")
+    expect send("bo", "EXTEND flood.watch.1 {at("11:10")} {at("15:00")} adams,boone")
+      == "OK late=adams,boone"
+    expect ticker_of("adams,boone") == "NO WARNINGS IN FORCE"
+  })
+}
+
+test "a star doesn't report where a warning is over, and setting the clock back doesn't revive it" {
+  with_broker(() => {
+    publish("START flood.watch.1 {at("11:00")} {at("11:50")} adams")
+    publish("EXTEND flood.watch.1 {at("11:10")} {at("15:00")} boone")
+    publish("EXTEND flood.watch.1 {at("11:25")} {at("11:30")} clay")
+    expect send("ann", "CANCEL flood.watch.1 {at("11:20")} *") == "OK changed=boone"
+    move_clock(-20m)
+    expect ticker_of("adams,boone,clay") == "NO WARNINGS IN FORCE"
+  })
+}
+
+test "whatever fails, a star takes effect in every county or in none, and a confirmed one is kept" {
+  with_broker(() => {
+    publish("START flood.watch.1 {at("11:00")} {at("15:00")} adams,boone")
+    reply = simulate(() => send("ann", "CANCEL flood.watch.1 {at("11:20")} *"))
+    wait(1m)
+    power_loss()
+    start([])
+
+    // Clay shows whether the star itself was saved along with the others' cancellations.
+    log_in("again")
+    probe = send("again", "EXTEND flood.watch.1 {at("11:00")} {at("15:00")} adams,boone,clay")
+    everywhere = ("OK late=adams,boone,clay", "NO WARNINGS IN FORCE")
+    nowhere = (
+      "OK changed=clay unchanged=adams,boone",
+      "FLOOD WATCH until Jan 9 15:00Z: ADAMS, BOONE, CLAY",
+    )
+    ticker = ticker_of("adams,boone,clay")
+    outcome = (probe[..], ticker[..])
+    match reply {
+      "OK changed=adams,boone" => { expect outcome == everywhere }
+      "ERR full" => { expect outcome == nowhere }
+      else => {
+        expect reply is "ERR down" | ""
+        expect outcome == everywhere or outcome == nowhere
+      }
+    }
+  })
+}
+
+test "when a star races an older extension, the warning ends everywhere and the replies agree" {
+  with_broker(() => {
+    publish("START flood.watch.1 {at("11:00")} {at("15:00")} adams")
+    requests: List<Text> = [
+      "CANCEL flood.watch.1 {at("11:20")} *",
+      "EXTEND flood.watch.1 {at("11:10")} {at("15:00")} boone",
+    ]
+    for i in 0..2 { log_in("client-{i}") }
+    replies = simulate(only: [], () => tasks.map_index(2, i => send("client-{i}", requests[i])))
+    expect replies == ["OK changed=adams", "OK late=boone"]
+      or replies == ["OK changed=adams,boone", "OK changed=boone"]
+    expect ticker_of("adams,boone") == "NO WARNINGS IN FORCE"
+  })
+}
+
 // Returns the warnings that a screen shows once it has read these lines, in alphabetical order.
 fn picture(lines: [Text]) -> List<Text> {
   var shown = Map<Text, Text>()

@@ -54,7 +54,7 @@ pub type Role = Int where 0 <= it <= 2
 pub const latest_issue = 3
 
 pub type Issued = Int where 0 <= it <= latest_issue
-pub type Kind = start | extend | cancel | upgrade(stronger: Role)
+pub type Kind = start | extend | cancel | star | upgrade(stronger: Role)
 pub data Sent { kind: Kind, role: Role, issued: Issued, until: Time, places: [Place; 2] }
 
 pub fn Sent.line(self, cast: Cast) -> Text {
@@ -64,6 +64,7 @@ pub fn Sent.line(self, cast: Cast) -> Text {
     :start => "START {id} {issued} {until} {places}"
     :extend => "EXTEND {id} {issued} {until} {places}"
     :cancel => "CANCEL {id} {issued} {places}"
+    :star => "CANCEL {id} {issued} *"
     :upgrade(stronger) => "UPGRADE {id} {cast[stronger].id()} {issued} {until} {places}"
   }
 }
@@ -144,7 +145,7 @@ fn Model.typos(self, sent: Sent) -> List<Text> {
   named: List<Role> = match sent.kind {
     :start | :extend => [sent.role]
     :upgrade(stronger) => [sent.role, stronger]
-    :cancel => return []
+    :cancel | :star => return []
   }
 
   var typos = Set<Text>()
@@ -171,7 +172,7 @@ pub fn Model.publish(edit self, sent: Sent) -> Text {
   alert = @cast[sent.role]
   typos = @typos(sent)
   if not typos.is_empty() { return "ERR unlisted {typos.join(",")}" }
-  if sent.kind is not :cancel and sent.until <= sent.issued { return "ERR ending" }
+  if sent.kind is not :cancel | :star and sent.until <= sent.issued { return "ERR ending" }
   if sent.kind is :upgrade(stronger) and not @is_upgrade(alert, @cast[stronger]) {
     return "ERR weaker"
   }
@@ -180,6 +181,7 @@ pub fn Model.publish(edit self, sent: Sent) -> Text {
   fates: List<(Alert, Fate)> = match sent.kind {
     :start | :extend => [(alert, :lasts(sent.until))]
     :cancel => [(alert, :canceled)]
+    :star => return @cancel_everywhere(alert, sent.issued)
     :upgrade(stronger) => [(alert, :upgraded), (@cast[stronger], :lasts(sent.until))]
   }
 
@@ -198,6 +200,21 @@ pub fn Model.publish(edit self, sent: Sent) -> Text {
   }
 
   "OK{part("changed", changed)}{part("unchanged", unchanged)}{part("late", late)}"
+}
+
+fn Model.cancel_everywhere(edit self, alert: Alert, issued: Time) -> Text {
+  before = @picture(Place.all)
+  for place in Place.all {
+    @history.push(Entry { place, alert, issued, fate: :canceled })
+  }
+
+  after = @picture(Place.all)
+
+  warned = Place.all.filter(place => before.has((place, alert)))
+  if warned.is_empty() { return "OK unchanged=*" }
+  changed = warned.filter(place => not after.has((place, alert))).map(place => copy place.name)
+  late = warned.filter(place => after.has((place, alert))).map(place => copy place.name)
+  "OK{part("changed", changed)}{part("late", late)}"
 }
 
 fn part(word: Str, places: [Text]) -> Text {
