@@ -9,7 +9,7 @@ import ./rulings { Ruling, merge }
 const max_rulings = 250_000
 
 // Forgetting can't be undone, and it goes by a clock that may be wrong. So this many of the newest
-// rulings are kept, however old they seem.
+// rulings are kept, and as many stars, however old they seem.
 pub const rulings_to_keep = 100_000
 
 // With `ends`, drawing a board doesn't have to read the county's past warnings.
@@ -22,13 +22,19 @@ RulingIndexes is store.Indexes<(County, Warning), Ruling> {
   }
 }
 
+data StarIndexes { issued: store.Index<Moment> }
+
+StarIndexes is store.Indexes<Warning, Moment> {
+  fn add_keys(edit self, _warning: Warning, issued: Moment) { @issued.add(issued) }
+}
+
 pub type State {
   rulings: store.Table<(County, Warning), Ruling, store.InMemory, RulingIndexes> =
     store.Table(max_rows: max_rulings),
 
   // When each warning was last canceled everywhere, by a star. That's the ruling in every county
   // that has none of its own, so a late bulletin can't take the warning to a new one.
-  stars: store.Table<Warning, Moment> = store.Table(),
+  stars: store.Table<Warning, Moment, store.InMemory, StarIndexes> = store.Table(),
 }
 
 pub fn State.new() -> State { State {} }
@@ -178,6 +184,26 @@ pub fn State.forget_old_rulings(edit self, now: Moment, limit: Size, keep: Size)
   oldest = @rulings.all_by(it => it.issued).limit(min(limit, excess)).to_list()
   outdated = oldest.filter(((_, ruling)) => ruling.can_be_forgotten(now))
   for (key, _) in outdated { @rulings.remove(key) }
+
+  outdated.size
+}
+
+// The same for stars.
+pub fn State.forget_old_stars(edit self, now: Moment, limit: Size, keep: Size) -> Size {
+  claim @stars.size() >= min(keep, old @stars.size())
+  claim every county: County, warning: Warning {
+    @ruling(county, warning) == (old self).ruling(county, warning)
+      or (old @stars.size() > keep
+        and @ruling(county, warning) is none
+        and (old self).ruling(county, warning) is some(removed)
+        and removed.can_be_forgotten(now))
+  }
+
+  excess = @stars.size() - keep
+  if excess <= 0 { return 0 }
+  oldest = @stars.all_by(it => it.issued).limit(min(limit, excess)).to_list()
+  outdated = oldest.filter(((_, issued)) => cancellation(issued).can_be_forgotten(now))
+  for (warning, _) in outdated { @stars.remove(warning) }
 
   outdated.size
 }

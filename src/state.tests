@@ -100,6 +100,21 @@ test "the newest rulings are kept, however old they seem" {
   expect state.rulings.all().keys() == [("adams", flood), ("clay", flood)]
 }
 
+test "a star is forgotten after 30 days, unless it's among the newest, and that revives nothing" {
+  var state = State {}
+  state.publish(Bulletin(flood, at(0), :in_force(at(60)), :counties(["adams"])))
+  state.publish(Bulletin(flood, at(2), :cancel, :everywhere))
+  state.publish(Bulletin(worse, at(1), :cancel, :everywhere))
+  now = at(30 * 24 * 60 + 1)
+  expect state.forget_old_stars(now - 1us, 9, keep: 0) == 0
+  expect state.forget_old_stars(now + 1h, 9, keep: 2) == 0
+  expect state.forget_old_stars(now + 1h, 9, keep: 1) == 1
+  expect state.stars.all().keys() == [flood]
+
+  expect state.forget_old_stars(now + 1h, 9, keep: 0) == 1
+  expect state.verdict("adams", flood) == :canceled and state.verdict("boone", flood) is none
+}
+
 // No command makes these edits.
 test "the store refuses to go back to an older ruling, or to forget a recent one" {
   var before = State {}

@@ -17,9 +17,12 @@ fn forget_old_rulings() {
   loop {
     removed = database.change(rules.no_caller(), (state, tx) => {
       claim before State.forget_old_rulings(_, _, _, keep) { keep >= 100_000 }
+      claim before State.forget_old_stars(_, _, _, keep) { keep >= 100_000 }
 
       tx.allow_when_full()
-      state.forget_old_rulings(tx.now, batch_size, rulings_to_keep)
+      rulings = state.forget_old_rulings(tx.now, batch_size, rulings_to_keep)
+      stars = state.forget_old_stars(tx.now, batch_size, rulings_to_keep)
+      max(rulings, stars)
     })
 
     if removed < batch_size { return }

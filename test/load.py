@@ -157,6 +157,27 @@ def upgrades_at_the_limit():
     assert upgrade("ice.watch.1", "clay") == "OK changed=clay"
 
 
+def largest_star():
+    """Fills a fresh store with one warning, under the longest names, and cancels it everywhere."""
+    warning = f"{'h' * 40}.emergency.{'9' * 18}"
+    counties = [f"{i:040}" for i in range(MAX_RULINGS)]
+    forecaster = Client(f"LOGIN {TOKEN}")
+    for done in range(0, MAX_RULINGS, 1_500):
+        area = ",".join(counties[done : done + 1_500])
+        assert forecaster.ask(f"START {warning} {from_now(0)} {from_now(3600)} {area}") == f"OK changed={area}"
+
+    sample = counties[::250] + counties[-1:]
+    screen = Screen(sample)
+    assert len(screen.shown) == len(sample)
+
+    # A star needs no new pair, whether or not the store knows its warning.
+    assert forecaster.ask(f"CANCEL fog.watch.1 {from_now(0)} *") == "OK unchanged=*"
+    assert forecaster.ask(f"CANCEL {warning} {from_now(0)} *") == "OK changed=" + ",".join(counties)
+    screen.read_update()
+    assert not screen.shown
+    return sample
+
+
 def write_large_station(counties):
     lines = [f"HAZARD hazard_{i}" for i in range(1_000)] + ["HAZARD wind"]
     lines += [f"COUNTY {county} Cañón {county}" for county in counties]
@@ -228,5 +249,14 @@ try:
 
     broker = start_broker("--data", "fresh", "--station", EXAMPLE)
     example_station()
+    broker.kill()
+    broker.wait()
+
+    broker = start_broker("--data", "starred")
+    sample = timed("the largest star", largest_star)
+    broker.kill()
+    broker.wait()
+    broker = start_broker("--data", "starred")
+    assert not Screen(sample).shown
 finally:
     broker.kill()
