@@ -75,6 +75,14 @@ fn parse_warning(word: Str) -> Warning { names.parse_warning(word) else fail Rej
 fn parse_time(word: Str) -> Moment { time.parse(word) else fail Rejection.time }
 
 fn parse_area(word: Str) -> Area {
+  // **Stars.** Only a star that stands alone means everywhere, and a list never holds one.
+  claim if word == "*" {
+    succeeds and result is :everywhere
+  } else {
+    succeeds == (parse_counties returned _)
+      and if succeeds { result == :counties(parse_counties(word)) }
+  }
+
   if word == "*" { :everywhere } else { :counties(parse_counties(word)) }
 }
 

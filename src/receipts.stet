@@ -26,6 +26,13 @@ pub fn receipt(before: State, bulletin: Bulletin, now: Moment) -> Text {
 }
 
 fn counties_to_report(before: State, bulletin: Bulletin, now: Moment) -> List<County> {
+  claim every county: County {
+    result.has(county) == match bulletin.area {
+      :counties(named) => named.has(county)
+      :everywhere => before.in_force_until(county, bulletin.warning, now) is not none
+    }
+  }
+
   match bulletin.area {
     :counties(named) => named
     :everywhere => before.counties_in_force(bulletin.warning, now)
@@ -82,5 +89,30 @@ pub fn effect_is_what_happens(
       :unchanged => stands_whole and is_as_it_was
       :late => not stands_whole
     }
+  )
+}
+
+// **A star's reply hides nothing.** It says `changed` for just the counties where the warning has
+// gone off the air, and `late` for just those where it's still on. Nothing calls this either.
+pub fn star_reports_what_is_on_air(
+  edit state: State,
+  bulletin: Bulletin,
+  county: County,
+  now: Moment,
+) -> ProofOnly<Bool> {
+  claim result
+
+  if bulletin.area is not :everywhere { return proof_only(true) }
+  before = copy state
+  is_reported = counties_to_report(before, bulletin, now).has(county)
+  effect = effect_in(county, before, bulletin, now)
+  state.publish(bulletin)
+
+  spec was_on_air = before.in_force_until(county, bulletin.warning, now) is not none
+  spec is_on_air = state.in_force_until(county, bulletin.warning, now) is not none
+  proof_only(
+    (is_reported and effect is :changed) == (was_on_air and not is_on_air)
+      and (is_reported and effect is :late) == is_on_air
+      and not (is_reported and effect is :unchanged)
   )
 }

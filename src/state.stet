@@ -127,6 +127,20 @@ pub fn State.publish(edit self, bulletin: Bulletin) {
     }
   }
 
+  // **Stars.** The warning is left on air nowhere, unless a newer bulletin put it there, and every
+  // other warning is as it was.
+  claim if bulletin.area is :everywhere {
+    every county: County, warning: Warning {
+      if warning == bulletin.warning {
+        @ruling(county, warning) is some(ruling)
+          and ruling.issued >= bulletin.issued
+          and (ruling.verdict is not :until(_) or ruling.issued > bulletin.issued)
+      } else {
+        @ruling(county, warning) == (old self).ruling(county, warning)
+      }
+    }
+  }
+
   match bulletin.area {
     :counties(counties) => {
       for (warning, ruling) in bulletin.rulings() { @record(warning, ruling, counties) }
@@ -158,6 +172,11 @@ fn State.record(edit self, warning: Warning, ruling: Ruling, counties: [County])
     )
   }
 
+  claim identical(@stars, old @stars)
+  claim every key: (County, Warning) {
+    @rulings.has(key) == ((old @rulings).has(key) or (key.1 == warning and counties.has(key.0)))
+  }
+
   for county in counties {
     @rulings.put((county, warning), merge(@ruling(county, warning), ruling))
   }
@@ -172,10 +191,11 @@ pub fn State.forget_old_rulings(edit self, now: Moment, limit: Size, keep: Size)
     @ruling(county, warning) == (old self).ruling(county, warning) or old @rulings.size() > keep
   }
 
-  claim every county: County, warning: Warning {
-    @ruling(county, warning) == (old self).ruling(county, warning)
-      or (@ruling(county, warning) is none
-        and (old self).ruling(county, warning) is some(removed)
+  claim identical(@stars, old @stars)
+  claim every key: (County, Warning) {
+    @rulings.get(key) == (old @rulings).get(key)
+      or (@rulings.get(key) is none
+        and (old @rulings).get(key) is some(removed)
         and removed.can_be_forgotten(now))
   }
 
@@ -191,12 +211,13 @@ pub fn State.forget_old_rulings(edit self, now: Moment, limit: Size, keep: Size)
 // The same for stars.
 pub fn State.forget_old_stars(edit self, now: Moment, limit: Size, keep: Size) -> Size {
   claim @stars.size() >= min(keep, old @stars.size())
-  claim every county: County, warning: Warning {
-    @ruling(county, warning) == (old self).ruling(county, warning)
+  claim identical(@rulings, old @rulings)
+  claim every warning: Warning {
+    @stars.get(warning) == (old @stars).get(warning)
       or (old @stars.size() > keep
-        and @ruling(county, warning) is none
-        and (old self).ruling(county, warning) is some(removed)
-        and removed.can_be_forgotten(now))
+        and @stars.get(warning) is none
+        and (old @stars).get(warning) is some(issued)
+        and cancellation(issued).can_be_forgotten(now))
   }
 
   excess = @stars.size() - keep
@@ -219,6 +240,11 @@ fn State.counties_of(self, warning: Warning) -> List<County> {
 
   var counties = List<County>()
   for row in @rulings.all() {
+    invariant every county: County {
+      counties.has(county)
+        == (@rulings.has((county, warning)) and _rest.rows_left().get((county, warning)) is none)
+    }
+
     (county, other) = row.key()
     if other == warning { counties.push(county) }
   }
