@@ -451,6 +451,20 @@ test "old rulings that couldn't be cleared out are tried again, and recent ones 
   })
 }
 
+test "old stars are cleared out, and the newest are kept" {
+  set_time_limit(120s)
+  with_broker(() => {
+    for batch in 0..101 {
+      stars = List.filled_by(1_000, i => "CANCEL fog.watch.{batch * 1_000 + i} {at("11:00")} *\n")
+      expect write_bytes("ann", stars.join(""), 5s).bytes() == "OK unchanged=*\n".repeat(1_000)
+    }
+
+    move_clock(24h * 30)
+    wait(10m)
+    expect stored_rows("stars").size == 100_000
+  })
+}
+
 test "nobody hears of a bulletin until it's on disk" {
   with_broker(() => {
     _ = send("screen", "SUBSCRIBE adams")
