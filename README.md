@@ -100,7 +100,7 @@ The star has to stand alone, and only CANCEL takes it. Any other star among coun
 
 ### Errors
 A refused request gets `ERR` and a word, and changes nothing. src/rejection.stet explains the words, apart from these:
-- `full`: there's no room in memory, on the disk or in the store, which holds 250,000 pairs of a warning and a county.
+- `full`: there's no room in memory, on the disk or in the store, which holds 250,000 pairs of a warning and a county. A star needs no new pair.
 - `down`: the bulletin may or may not have been saved, so send it again.
 - `too_long` and `busy`: the line is over 64 KB, or there are too many connections. The last 16 connections are kept for forecasters whose first request is LOGIN.
 
@@ -115,16 +115,17 @@ These take the library's word for how its store, its connections and its check o
 - A channel only covers listed counties, and has the file's on-air names and order of hazards.
 
 **Bulletins.** Which word of a line is which, and reading its times and its warning, are only tested.
-- Only a whole line is published, never one that was cut off, and its counties are exactly the ones that were written.
+- Only a whole line is published, never one that was cut off, and its counties are exactly the ones that were written. Only a CANCEL whose star stands alone covers every county.
 - A bulletin is only published on a connection whose latest token was a forecaster's, and no other code publishes one.
 - A bulletin is refused for its times, its strength or an unlisted name exactly when it breaks the rules above. The unlisted names that are found are all of them and no others, each once and in order. Which error comes first is only tested.
 - With a station file, no bulletin that's published starts or extends a warning for an unlisted county or hazard, and no upgrade lowers the danger.
-- A bulletin decides wherever it's the newest. It changes nothing in a county that it doesn't name, or about a warning that it doesn't name.
+- A bulletin decides wherever it's the newest. It changes nothing in a county that it doesn't name, or about a warning that it doesn't name. A star counts as naming every county.
+- A star leaves its warning in force nowhere, unless a newer bulletin put it there, and changes no other warning.
 - A bulletin never changes what a newer one ruled, so a late one revives nothing. Two accepted bulletins leave the same result in either order, even in a tie.
 - An upgrade never lowers the level, and without a station file it raises it. Each of its counties gets the stronger warning, unless a bulletin that's at least as new has ruled on that warning there.
 - A bulletin is one change to the store, and its reply only says `OK` if the store confirmed that change. Sending that reply, and that the change survives a crash, are only tested.
-- Whether a county counts as `changed`, `unchanged` or `late` agrees with what the bulletin does there, at the time of saving. Writing that out is only tested.
-- What a bulletin ruled is only forgotten once neither it nor any older bulletin can be in force again, provided that the clock isn't then set back. Whatever the clock says, nothing is forgotten until the store holds over 100,000 pairs, and that many are kept. That they're the newest, and that anything is forgotten at all, are only tested.
+- Whether a county counts as `changed`, `unchanged` or `late` agrees with what the bulletin does there, at the time of saving. For a star, the `changed` counties are exactly those where the warning has gone off the air, and the `late` ones those where it's still on. Writing that out, with its order and `unchanged=*`, is only tested.
+- What a bulletin ruled is only forgotten once neither it nor any older bulletin can be in force again, provided that the clock isn't then set back. Whatever the clock says, no pair is forgotten until the store holds over 100,000, and that many are kept. The same goes for stars, which are counted separately. That they're the newest, and that anything is forgotten at all, are only tested.
 
 **Screens.** The text of each line, and joining the lines into an update, are only tested.
 - A screen starts out empty, and covers exactly the counties that it asked for, or those of its channel. So a channel's screen has the same warnings as one that subscribed to its counties. Refusing a SUBSCRIBE for an unlisted county is only tested.
@@ -140,15 +141,15 @@ These take the library's word for how its store, its connections and its check o
 - Groups are in order of level, hazard and ending time, and each one's counties are in order. SUBSCRIBE's hazards are alphabetical, and a channel's are in the file's order, with unlisted ones last.
 
 ## What's checked at run time
-- The store refuses any change that goes back to an older ruling or forgets a recent one. It's also proved that the broker makes no such change.
+- The store refuses any change that replaces a saved ruling or star with an older one, or forgets a recent one. It's also proved that the broker makes no such change.
 - The store keeps to its 250,000 pairs, and every name is checked as it's read.
 
 ## What's only tested
 - The text of requests, replies, updates and the ticker. A plain model (src/model.tests) checks these on generated bulletins, with three hazards, all four levels and several days. It also checks the running broker as its clock is moved, even by years, and its power fails, and that a screen is woken for each change and expiry.
 - That editing, adding or removing the station file loses, ends and revives nothing. The model's runs restart the broker with generated files, and compare a channel's screen as well.
 - Local times, including both changes of the clocks, and that a bad station file leaves the data untouched.
-- That a confirmed bulletin survives a crash or a power failure, that an upgrade is saved whole or not at all, and that nobody hears of a bulletin before it's on disk.
-- That a full store or disk refuses an upgrade whole, and leaves the weaker warning standing.
+- That a confirmed bulletin survives a crash or a power failure, that an upgrade or a star is saved whole or not at all, and that nobody hears of a bulletin before it's on disk.
+- That a full store or disk refuses an upgrade whole, and leaves the weaker warning standing, and that a star still works when the store is full.
 - Connections that are cut, stall or meet a shutdown partway through a bulletin.
 - That a token reaches no reply, log or file, and that one which is taken off the list stops working after a restart.
 - Clients that act at once, a screen that stops reading, and 200 screens.
