@@ -22,6 +22,7 @@ The ticket for the star left these open, so they were decided without the owner.
 ## Other rules
 - A bulletin is newer by the issue time that its forecaster wrote in it. At the same instant, an ending beats a start or an extension, an upgrade beats a cancellation of the weaker warning, and the later of two ending times wins.
 - A CANCEL with a star counts as one that names every county, listed or not. Its reply names just those where the warning was in force, and is `OK unchanged=*` if there are none.
+- A star over so many counties that its change doesn't fit in memory changes nothing, and its forecaster is disconnected without a reason. The largest possible, over 250,000 counties, fits in a limit of 1 GB but not in 512 MB.
 - A newer bulletin may bring a warning back in the counties that it names, even one that was upgraded. Only a late one can't.
 - START and EXTEND have the same effect, since either may arrive first. So an EXTEND can start a warning, or bring its end forward.
 - An UPGRADE starts the stronger warning in every county that it names, even one that never had the weaker.
