@@ -111,31 +111,37 @@ The broker hangs up after `command`, `token`, `login`, `too_long` and `busy`, wi
 ## What's proved
 These take the library's word for how its store, its connections and its check of a token work. `stet prove --list-claims` prints the claims.
 
-**The station file.** Reading its lines, refusing a bad one, and that main hands it to each connection are only tested. The proofs below go by the lists as they were read.
+Every rule below relies on two jobs that are only tested: putting a request together from the words of its line, and writing the text of each reply, update and ticker.
+
+**The station file.** Reading it, refusing a bad one and handing it to each connection are only tested. The proofs go by the lists and channels as they were read.
 - A channel only covers listed counties, and has the file's on-air names and order of hazards.
 
-**Bulletins.** Which word of a line is which, and reading its times and its warning, are only tested.
-- Only a whole line is published, never one that was cut off, and its counties are exactly the ones that were written. Only a CANCEL whose star stands alone covers every county.
+**Bulletins.**
+- Only a whole line is published, never one that was cut off.
+- A list of counties is read as exactly the ones that were written. Only a star that stands alone is read as every county, and only a CANCEL can have one.
 - A bulletin is only published on a connection whose latest token was a forecaster's, and no other code publishes one.
-- A bulletin is refused for its times, its strength or an unlisted name exactly when it breaks the rules above. The unlisted names that are found are all of them and no others, each once and in order. Which error comes first is only tested.
+- A bulletin is refused for its times, its strength or an unlisted name exactly when it breaks the rules above. Which error it gets, and which names an `ERR unlisted` gives, are only tested.
 - With a station file, no bulletin that's published starts or extends a warning for an unlisted county or hazard, and no upgrade lowers the danger.
-- A bulletin decides wherever it's the newest. It changes nothing in a county that it doesn't name, or about a warning that it doesn't name. A star counts as naming every county.
+- A bulletin decides a warning in each county where it's the newest for that warning. It changes nothing in a county that it doesn't name, or about a warning that it doesn't name. A star counts as naming every county.
 - A star leaves its warning in force nowhere, unless a newer bulletin put it there, and changes no other warning.
 - A bulletin never changes what a newer one ruled, so a late one revives nothing. Two accepted bulletins leave the same result in either order, even in a tie.
 - An upgrade never lowers the level, and without a station file it raises it. Each of its counties gets the stronger warning, unless a bulletin that's at least as new has ruled on that warning there.
+- An upgrade's two halves are decided separately, so one that's `late` can still change a screen. It starts the stronger warning even if a newer bulletin canceled the weaker, and ends the weaker even if a newer one canceled the stronger.
 - A bulletin is one change to the store, and its reply only says `OK` if the store confirmed that change. Sending that reply, and that the change survives a crash, are only tested.
-- Whether a county counts as `changed`, `unchanged` or `late` agrees with what the bulletin does there, at the time of saving. For a star, the `changed` counties are exactly those where the warning has gone off the air, and the `late` ones those where it's still on. Writing that out, with its order and `unchanged=*`, is only tested.
-- What a bulletin ruled is only forgotten once neither it nor any older bulletin can be in force again, provided that the clock isn't then set back. Whatever the clock says, no pair is forgotten until the store holds over 100,000, and that many are kept. The same goes for stars, which are counted separately. That they're the newest, and that anything is forgotten at all, are only tested.
+- Whether a county counts as `changed`, `unchanged` or `late` agrees with what the bulletin does there, at the time of saving. For a star, the `changed` counties are exactly those where the warning has gone off the air, and the `late` ones those where it's still on.
+- Clearing out old bulletins never ends or revives a warning, unless the clock is then set back.
+- Whatever the clock says, clearing out never takes the store below 100,000 pairs of a warning and a county, or below 100,000 stars. That it keeps the newest, and that it removes anything at all, are only tested.
 
-**Screens.** The text of each line, and joining the lines into an update, are only tested.
-- A screen starts out empty, and covers exactly the counties that it asked for, or those of its channel. So a channel's screen has the same warnings as one that subscribed to its counties. Refusing a SUBSCRIBE for an unlisted county is only tested.
+**Screens.** These say what a screen gets when it's updated. That a bulletin sets off that update is only tested.
+- A screen starts out empty, and covers exactly the counties in its request, or those of its channel. So a channel's screen has the same warnings as one that subscribed to its counties. Refusing a SUBSCRIBE for an unlisted county is only tested.
 - The changes that are worked out for a screen leave it with exactly the warnings in force in its counties, whatever it showed before, and include nothing that it already knew. So an old screen and a new one that catch up at the same moment show the same.
-- A screen that counts as up to date has exactly the warnings in force, whatever has been published and wherever the clock has been set. It never waits for news past the end of one of its warnings, or for over a second without reading the clock. That the store wakes it when a bulletin leaves it behind is only tested.
-- After its first update, a screen gets one exactly when its warnings have changed, and that's handed to its connection before it waits again.
+- The broker never takes a screen for up to date unless it has exactly the warnings in force, whatever has been published and wherever the clock has been set.
+- While the broker waits for a screen's next change, it checks the time at least once a second, and when one of the screen's warnings ends.
+- After a screen's first update, it's only sent another if its warnings have changed. Any change that the broker finds is sent before it waits again.
 - An update's SHOW and DROP lines are those changes and no others, and every SHOW comes before any DROP. So a screen has every warning that's in force before it loses any. A DROP says `canceled` or `upgraded` exactly when that's what the deciding bulletin did.
 
-**The ticker.** Which of the two a screen is sent, and writing the groups out as text, with their dates, zones and on-air names, are only tested.
-- On SUBSCRIBE's, a county is under a hazard, level and ending time exactly when the screen has such a warning for it.
+**The ticker.** What's proved is how warnings are grouped and ordered. That a screen gets the right kind of ticker, made from its own warnings and the station file's order of hazards, is only tested. So are its dates, zones and on-air names.
+- On SUBSCRIBE's ticker, a county is under a hazard, level and ending time exactly when the screen has such a warning for it.
 - On a channel's, a county is named once for each hazard and level that the screen has for it, under the time when the last of those ends, and nowhere else. That includes hazards that are no longer listed.
 - No group is empty or repeated, and none names a county twice.
 - Groups are in order of level, hazard and ending time, and each one's counties are in order. SUBSCRIBE's hazards are alphabetical, and a channel's are in the file's order, with unlisted ones last.
