@@ -1,9 +1,7 @@
 # Notes
 
 ## Open questions
-The ticket for the star left these open, so they were decided without the owner.
-- **Does a star cover a county that the warning hasn't reached yet?** Yes, or rule 2 would break. A bulletin that's no newer than the star is `late` in every county, even if the star got `OK unchanged=*`. So a star with a wrong number also overrules an older START of that number that's still on its way.
-- **Does a star count toward the store's 250,000 pairs?** No, so it works when the store is full. The latest star for each warning is kept until 30 days after it was issued, and for as long as it's among the newest 100,000 stars.
+None.
 
 ## Rules that must always hold
 1. Canceling a warning for one county leaves it standing in the others.
@@ -22,6 +20,8 @@ The ticket for the star left these open, so they were decided without the owner.
 ## Other rules
 - A bulletin is newer by the issue time that its forecaster wrote in it. At the same instant, an ending beats a start or an extension, an upgrade beats a cancellation of the weaker warning, and the later of two ending times wins.
 - A CANCEL with a star counts as one that names every county, listed or not. Its reply names just those where the warning was in force, and is `OK unchanged=*` if there are none.
+- A star covers counties that its warning hasn't reached yet, or rule 2 would break. A bulletin that's no newer than the star is `late` in every county, even if the star got `OK unchanged=*`. So a star with a wrong number also overrules an older START of that number that's still on its way.
+- A star doesn't count toward the store's pairs, so it works when the store is full. The latest star for each warning is kept until 30 days after it was issued, and for as long as it's among the newest 100,000 stars.
 - A star over so many counties that its change doesn't fit in memory changes nothing, and its forecaster is disconnected without a reason. The largest possible, over 250,000 counties, fits in a limit of 1 GB but not in 512 MB.
 - A newer bulletin may bring a warning back in the counties that it names, even one that was upgraded. Only a late one can't.
 - START and EXTEND have the same effect, since either may arrive first. So an EXTEND can start a warning, or bring its end forward.
