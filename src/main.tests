@@ -225,6 +225,98 @@ test "a bulletin that arrives in pieces is carried out once it's whole" {
   })
 }
 
+type BatchLine =
+  | bulletin(is_long: Bool, has_crlf: Bool)
+  | ping
+  | malformed
+  | right_token
+  | wrong_token
+  | not_a_command
+  | subscribe
+
+// A run of bulletins gives the broker time to find that their sender has gone.
+data BatchPart { line: BatchLine, follows_bulletins: Bool }
+type Batch = List<BatchPart> where it.size <= 8
+
+fn flood(number: Int) -> Text {
+  "START flood.watch.{number} {at("11:00")} {at("15:00")} adams"
+}
+
+// Returns the batch's text, and the numbers of the floods that it should put on air.
+fn write_batch(lines: [BatchLine]) -> (Text, List<Int>) {
+  var text = "", published = List<Int>(), is_logged_in = false, is_over = false
+  for number, line in lines {
+    text.add(match line {
+      :bulletin(is_long, has_crlf) => flood(number).pad_end(if is_long { 5_000 } else { 0 })
+        + if has_crlf { "\r\n" } else { "\n" }
+      :ping => "PING\n"
+      :malformed => "START flood.watch.1\n"
+      :right_token => "LOGIN {token}\n"
+      :wrong_token => "LOGIN wrong\n"
+      :not_a_command => "HELLO\n"
+      :subscribe => "SUBSCRIBE boone\n"
+    })
+
+    match line {
+      :bulletin(_, _) if is_logged_in and not is_over => published.push(number)
+      :bulletin(_, _) | :wrong_token | :not_a_command | :subscribe => is_over = true
+      :right_token => is_logged_in = true
+      :ping | :malformed => {}
+    }
+  }
+
+  (text, published)
+}
+
+fn count_lost_replies(since: scenarios.Checkpoint) -> Int {
+  since.log_lines().count(line => line.contains(`replies to "ann" couldn't be delivered`))
+}
+
+test "a batch does the same whether its sender stays, or hangs up at any point" (
+  batch: Batch,
+  pings_first: Bool,
+  is_last_line_cut: Bool,
+  hangs_up_after: u8?,
+) {
+  var lines: List<BatchLine> = if pings_first { [:ping, :right_token] } else { [:right_token] }
+  for part in batch {
+    if part.follows_bulletins { lines.grow_by(3, :bulletin(false, false)) }
+    lines.push(part.line)
+  }
+
+  (text, published) = write_batch(lines)
+  with_broker(() => {
+    since = checkpoint()
+    set_disk_fault(:slow(100ms), optional: true)
+    _ = write_bytes("sender", text + if is_last_line_cut { flood(99) } else { "" }, 0s)
+    if hangs_up_after is some(ticks) {
+      wait(10ms * Int(ticks))
+      close("sender")
+    }
+
+    wait(10s)
+    expect picture(send("screen", "SUBSCRIBE adams").lines().map(line => copy line))
+      == published.map(number => "adams flood.watch.{number} {at("15:00")}").sorted()
+    expect count_lost_replies(since) <= if hangs_up_after is none { 0 } else { 1 }
+  })
+}
+
+test "a forecaster who stops reading is disconnected, once what it sent has been carried out" {
+  with_broker(() => {
+    since = checkpoint()
+    counties = List.filled_by(6_000, i => "c{i}").join(",")
+    publish("START fog.watch.1 {at("11:30")} {at("15:00")} {counties}")
+
+    // Each of these stars gets a reply that names every county.
+    set_disk_fault(:slow(1s))
+    stars = "CANCEL fog.watch.1 {at("11:00")} *\n".repeat(4)
+    _ = write_bytes("ann", "{stars}{flood(1).pad_end(60_000)}\n", 0s)
+    wait(2m)
+    expect ticker_of("adams") == "FLOOD WATCH until Jan 9 15:00Z: ADAMS"
+    expect count_lost_replies(since) == 1 and write_bytes("ann", "", 1s).is_closed()
+  })
+}
+
 test "a warning is dropped when its time is up, and not before" {
   with_broker(() => {
     publish("START flood.watch.1 {at("11:00")} {at("12:01")} adams,boone")
