@@ -10,7 +10,7 @@ None.
 4. A screen shows every warning in force in its counties and nothing else, and is sent only what changed there.
 5. An upgrade never weakens a warning: it never lowers the level or, with a station file, the hazard's danger. A screen gets the stronger one before it loses the weaker.
 6. The ticker names each warned county under the right warning and ending time, once. A channel's names it once for each hazard and level in force there, under the time when the last of those ends.
-7. Only a forecaster can publish, and a bulletin that got `OK` survives a crash.
+7. Only a whole line from a logged-in forecaster is published, whether or not they stay for the reply. A bulletin that got `OK` survives a crash.
 8. A channel's screen has exactly the warnings of one that subscribed to the same counties.
 9. With a station file, no bulletin starts or extends a warning for an unlisted county or hazard.
 10. Editing the station file never loses, ends or revives a saved warning.
@@ -39,6 +39,8 @@ None.
 - Screens, and strangers who have sent anything but LOGIN, are guests. They may have all but 16 of the connections, or half if there are fewer than 32.
 - A screen whose board doesn't fit in the memory that's left is disconnected without a reason.
 - A request only counts once its line ending has arrived. A client that leaves a line unfinished for 30 seconds is dropped, even a screen that's getting updates, and a line that's cut off changes nothing and gets no reply.
+- A forecaster who holds up a reply for a minute by not reading is treated like one who has hung up: the whole lines that have arrived are carried out with no replies, and the connection ends.
+- Lost replies are logged once for each forecaster on a connection, and only when a write fails. The first write after a hang-up usually succeeds, so a batch of one bulletin may log nothing.
 - A wrong token ends the connection, even one that had logged in. Other people's wrong guesses don't lock out a forecaster whose token has at least 16 characters.
 - On any ticker, warnings with the same hazard and level count as the same, since viewers don't see their numbers.
 - SUBSCRIBE's ticker is in order of level, strongest first, then hazard, then ending time. Hazards and counties are in alphabetical order, even with a station file.

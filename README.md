@@ -78,6 +78,10 @@ An UPGRADE has to raise the level. With a station file, it has to raise the leve
 
 The reply comes once the bulletin is on disk, and says what it did, as in `OK changed=clay unchanged=boone late=adams`. In a `late` county, another bulletin overrules this one, or one half of this upgrade.
 
+Bulletins may be sent in a batch, as by `cat batch > /dev/tcp/127.0.0.1/7400`. The whole lines that the broker has received are carried out in order, even if their sender has gone, up to any line that ends the connection. If it finds that a forecaster's replies can't be delivered, it logs that once, with their name.
+
+**Only `OK` is a promise.** When a sender hangs up without reading, the network may drop whatever hasn't reached the broker's machine. The broker sets no limit on a batch, but that machine only holds so much unread input: with Linux's defaults, batches of 100 KB arrived whole, and larger ones were cut at about 125 KB. A slow network can lose more, and so can a shutdown or a crash. To be sure of a batch, stay and read its replies as they come.
+
 A CANCEL with `*` cancels that one warning everywhere, even if its county or hazard has been taken out of the station file. It gives way to a newer bulletin, and overrules an older one that arrives later, in any county. Its reply names just the counties where the warning was in force: `changed` where it has now ended, and `late` where a newer bulletin keeps it in force. If there are none, the reply is `OK unchanged=*`, so check the number.
 
     CANCEL tornado.watch.1 2027-01-09T20:30:00Z *
@@ -117,7 +121,7 @@ Every rule below relies on two jobs that are only tested: putting a request toge
 - A channel only covers listed counties, and has the file's on-air names and order of hazards.
 
 **Bulletins.**
-- Only a whole line is published, never one that was cut off.
+- Only a whole line is published, never one that was cut off. Once a reply can't be delivered, gathering the rest of the input is only tested.
 - A list of counties is read as exactly the ones that were written. Only a star that stands alone is read as every county, and only a CANCEL can have one.
 - A bulletin is only published on a connection whose latest token was a forecaster's, and no other code publishes one.
 - A bulletin is refused for its times, its strength or an unlisted name exactly when it breaks the rules above. Which error it gets, and which names an `ERR unlisted` gives, are only tested.
@@ -157,6 +161,7 @@ Every rule below relies on two jobs that are only tested: putting a request toge
 - That a confirmed bulletin survives a crash or a power failure, that an upgrade or a star is saved whole or not at all, and that nobody hears of a bulletin before it's on disk.
 - That a full store or disk refuses an upgrade whole, and leaves the weaker warning standing, and that a star still works when the store is full.
 - Connections that are cut, stall or meet a shutdown partway through a bulletin.
+- That a batch is carried out though its sender has hung up or stopped reading, and that this is logged once.
 - That a token reaches no reply, log or file, and that one which is taken off the list stops working after a restart.
 - Clients that act at once, a screen that stops reading, and 200 screens.
 - That a broker which is full of screens or strangers still lets a forecaster in.

@@ -11,7 +11,7 @@ import ./rejection { Rejection }
 import ./state { State, database }
 
 // Only `log_in` can make one of these.
-pub type Forecaster { name: Text }
+pub type Forecaster { pub readonly name: Text }
 
 pub fn log_in(socket: net.Conn, token: Str, tokens: config.Tokens) -> Forecaster? {
   // A right token is always accepted, and no other.

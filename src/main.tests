@@ -46,6 +46,13 @@ fn ticker_of(coverage: Str) -> Text {
   reply.cut_text("TICKER ").1 else panic("no ticker")
 }
 
+// The same for its warnings, as `picture` lists them.
+fn warnings_in(coverage: Str) -> List<Text> {
+  reply = send("newcomer", "SUBSCRIBE {coverage}")
+  close("newcomer")
+  picture(reply.lines().map(line => copy line))
+}
+
 const all_clear = "TICKER NO WARNINGS IN FORCE"
 
 test "each screen is sent only the changes in its own counties" {
@@ -226,7 +233,7 @@ test "a bulletin that arrives in pieces is carried out once it's whole" {
 }
 
 type BatchLine =
-  | bulletin(is_long: Bool, has_crlf: Bool)
+  | bulletin(has_crlf: Bool)
   | ping
   | malformed
   | right_token
@@ -236,6 +243,9 @@ type BatchLine =
 
 // A run of bulletins gives the broker time to find that their sender has gone.
 data BatchPart { line: BatchLine, follows_bulletins: Bool }
+
+// A scene's network drops whatever is unread when a connection is reset, so these fit in one read.
+// test/hang_up.py draws longer ones.
 type Batch = List<BatchPart> where it.size <= 8
 
 fn flood(number: Int) -> Text {
@@ -247,8 +257,7 @@ fn write_batch(lines: [BatchLine]) -> (Text, List<Int>) {
   var text = "", published = List<Int>(), is_logged_in = false, is_over = false
   for number, line in lines {
     text.add(match line {
-      :bulletin(is_long, has_crlf) => flood(number).pad_end(if is_long { 5_000 } else { 0 })
-        + if has_crlf { "\r\n" } else { "\n" }
+      :bulletin(has_crlf) => flood(number) + if has_crlf { "\r\n" } else { "\n" }
       :ping => "PING\n"
       :malformed => "START flood.watch.1\n"
       :right_token => "LOGIN {token}\n"
@@ -258,8 +267,8 @@ fn write_batch(lines: [BatchLine]) -> (Text, List<Int>) {
     })
 
     match line {
-      :bulletin(_, _) if is_logged_in and not is_over => published.push(number)
-      :bulletin(_, _) | :wrong_token | :not_a_command | :subscribe => is_over = true
+      :bulletin(_) if is_logged_in and not is_over => published.push(number)
+      :bulletin(_) | :wrong_token | :not_a_command | :subscribe => is_over = true
       :right_token => is_logged_in = true
       :ping | :malformed => {}
     }
@@ -269,7 +278,7 @@ fn write_batch(lines: [BatchLine]) -> (Text, List<Int>) {
 }
 
 fn count_lost_replies(since: scenarios.Checkpoint) -> Int {
-  since.log_lines().count(line => line.contains(`replies to "ann" couldn't be delivered`))
+  since.log_lines().count(line => line.contains("replies to ann couldn't be delivered"))
 }
 
 test "a batch does the same whether its sender stays, or hangs up at any point" (
@@ -280,7 +289,7 @@ test "a batch does the same whether its sender stays, or hangs up at any point" 
 ) {
   var lines: List<BatchLine> = if pings_first { [:ping, :right_token] } else { [:right_token] }
   for part in batch {
-    if part.follows_bulletins { lines.grow_by(3, :bulletin(false, false)) }
+    if part.follows_bulletins { lines.grow_by(3, :bulletin(false)) }
     lines.push(part.line)
   }
 
@@ -295,7 +304,7 @@ test "a batch does the same whether its sender stays, or hangs up at any point" 
     }
 
     wait(10s)
-    expect picture(send("screen", "SUBSCRIBE adams").lines().map(line => copy line))
+    expect warnings_in("adams")
       == published.map(number => "adams flood.watch.{number} {at("15:00")}").sorted()
     expect count_lost_replies(since) <= if hangs_up_after is none { 0 } else { 1 }
   })
@@ -310,9 +319,11 @@ test "a forecaster who stops reading is disconnected, once what it sent has been
     // Each of these stars gets a reply that names every county.
     set_disk_fault(:slow(1s))
     stars = "CANCEL fog.watch.1 {at("11:00")} *\n".repeat(4)
-    _ = write_bytes("ann", "{stars}{flood(1).pad_end(60_000)}\n", 0s)
+    longest = "{flood(1).pad_end(64 << 10)}\r\n"
+    too_long = "{flood(2).pad_end((64 << 10) + 1)}\n"
+    _ = write_bytes("ann", "{stars}{longest}{each("", "{too_long}{flood(3)}\n")}", 0s)
     wait(2m)
-    expect ticker_of("adams") == "FLOOD WATCH until Jan 9 15:00Z: ADAMS"
+    expect warnings_in("adams") == ["adams flood.watch.1 {at("15:00")}"]
     expect count_lost_replies(since) == 1 and write_bytes("ann", "", 1s).is_closed()
   })
 }

@@ -6,6 +6,7 @@ import server/listener
 import server/saved_state
 import ./forecasters { Forecaster }
 import ./guests { Guests, Pass }
+import ./links { Link }
 import ./protocol { Request, max_line_size }
 import ./rejection { Rejection }
 import ./screens { Screen }
@@ -27,15 +28,23 @@ pub fn handle_connection(
   tokens: config.Tokens,
   station: Station?,
 ) {
+  var link = Link()
+
   // To hang up, this has to return. If it failed after a reply, the listener would reset the
   // connection, and the client would lose whatever it hadn't read.
-  answer_requests(edit connection, tokens, station) catch Rejection(reason) {
-    refuse(edit connection, reason)
+  answer_requests(edit connection, edit link, tokens, station) catch Rejection(reason) {
+    link.reply(edit connection, reason.reply())
+    link.flush(edit connection)
   }
 }
 
 // Fails with a Rejection at a request that ends the connection.
-fn answer_requests(edit connection: listener.Connection, tokens: config.Tokens, station: Station?) {
+fn answer_requests(
+  edit connection: listener.Connection,
+  edit link: Link,
+  tokens: config.Tokens,
+  station: Station?,
+) {
   // **Only a forecaster.** The last token that was checked on this connection was a right one.
   claim before Forecaster.publish(_, _) {
     last auth_throttle.verify_token_text(_, _, _) returned :valid(_)
@@ -52,13 +61,13 @@ fn answer_requests(edit connection: listener.Connection, tokens: config.Tokens, 
   }
 
   // Every request is read against the station file, and no bulletin gets past it.
-  claim before read_request(_, used) { identical(used, station) }
+  claim before read_request(_, _, used) { identical(used, station) }
   claim before Forecaster.publish(_, bulletin) {
     if station is some(listed) { bulletin.keeps_to(listed) }
   }
 
   // A screen starts out empty, and is for the counties or the channel that it has just asked for.
-  claim before follow(_, screen, _) {
+  claim before follow(_, _, screen, _) {
     last read_request returned some(request) and screen.board.is_empty() and match request {
       :subscribe(requested) => screen.coverage == requested and screen.channel is none
       :channel(name) => station?.channels.get(name) is some(channel) and screen.is_for(channel)
@@ -72,8 +81,7 @@ fn answer_requests(edit connection: listener.Connection, tokens: config.Tokens, 
       last auth_throttle.verify_token_text(_, _, _) returned :valid(_)
     }
 
-    connection.mark_idle()  // A shutdown doesn't wait for a connection that is between requests.
-    request = read_request(edit connection, station)
+    request = read_request(edit connection, edit link, station)
     if not is_from_guest(request, forecaster) {
       pass = none
     } else if pass is none {
@@ -83,20 +91,21 @@ fn answer_requests(edit connection: listener.Connection, tokens: config.Tokens, 
     match request else continue {
       :login(token) => {
         forecaster = forecasters.log_in(connection.socket, token, tokens) else fail Rejection.token
+        link.forecaster_name = forecaster?.name
         connection.idle_timeout = forever  // Hours may pass between bulletins.
-        connection.send("OK\n")
+        link.reply(edit connection, "OK")
       }
       :publish(bulletin) => {
         author = forecaster else fail Rejection.login
-        connection.send("{author.publish(bulletin)}\n")
-        connection.flush()  // The reply mustn't wait while the next bulletin is saved.
+        link.reply(edit connection, author.publish(bulletin))
+        link.flush(edit connection)  // The reply mustn't wait while the next bulletin is saved.
       }
-      :subscribe(coverage) => follow(edit connection, Screen(coverage), station)
+      :subscribe(coverage) => follow(edit connection, edit link, Screen(coverage), station)
       :channel(name) => {
         channel = station?.channels.get(name) else panic("an unlisted channel has been refused")
-        follow(edit connection, Screen.for_channel(channel), station)
+        follow(edit connection, edit link, Screen.for_channel(channel), station)
       }
-      :ping => connection.send("PONG\n")
+      :ping => link.reply(edit connection, "PONG")
     }
   }
 }
@@ -118,43 +127,49 @@ fn admit_guest(edit connection: listener.Connection) -> Pass {
 }
 
 // Returns none if the request has been refused.
-fn read_request(edit connection: listener.Connection, station: Station?) -> Request? {
-  // **Whole lines.** A request is everything up to a line ending, and never a line that's cut off.
+fn read_request(
+  edit connection: listener.Connection,
+  edit link: Link,
+  station: Station?,
+) -> Request? {
+  // A request is made from one whole line, and nothing else.
   claim if succeeds and result is some(request) {
-    last listener.Connection.read_line returned line
-      and connection.consumed
-        == old connection.consumed + line + listener.line_ending(connection.had_crlf)
+    Link.read_line.calls.size == 1
+      and last Link.read_line returned line
       and protocol.parse(line, station) == request
   }
 
-  line = connection.read_line(max_line_size)
+  line = link.read_line(edit connection)
   protocol.parse(line, station) catch reason {
     // The client may be speaking another protocol, so its later lines mustn't run as commands.
     if reason is :command { fail reason }
-    refuse(edit connection, reason)
+    link.reply(edit connection, reason.reply())
     none
   }
 }
 
-fn refuse(edit connection: listener.Connection, reason: Rejection) {
-  connection.send("{reason.reply()}\n")
-}
-
 // Keeps a screen up to date until its connection ends. A slow one skips ahead to what's in force
 // now, so nothing queues up for it and it holds up nobody else.
-fn follow(edit connection: listener.Connection, take screen: Screen, station: Station?) {
+fn follow(
+  edit connection: listener.Connection,
+  edit link: Link,
+  take screen: Screen,
+  station: Station?,
+) {
   // **Nothing is left unsent.** A screen only waits once it has been sent its latest update.
-  claim before wait_until_stale(_, _, _) {
+  claim before wait_until_stale(_, _, _, _) {
     last catch_up returned update
       and last listener.Connection.send(_, sent) returned _
       and sent.ends_with(update)
   }
 
-  claim before wait_until_stale(_, _, _) { catch_up.calls.size == wait_until_stale.calls.size + 1 }
+  claim before wait_until_stale(_, _, _, _) {
+    catch_up.calls.size == wait_until_stale.calls.size + 1
+  }
 
   connection.send("OK\n{catch_up(edit screen, is_first: true)}")
   loop {
-    wait_until_stale(edit connection, screen, station)
+    wait_until_stale(edit connection, edit link, screen, station)
     connection.send(catch_up(edit screen))
   }
 }
@@ -177,7 +192,12 @@ fn catch_up(edit screen: Screen, is_first: Bool = false) -> Text {
 
 // Returns when a bulletin or the time may have changed the screen's board, and answers its requests
 // meanwhile. Half a line from it doesn't hold up its updates.
-fn wait_until_stale(edit connection: listener.Connection, screen: Screen, station: Station?) {
+fn wait_until_stale(
+  edit connection: listener.Connection,
+  edit link: Link,
+  screen: Screen,
+  station: Station?,
+) {
   // No wait runs past a warning's end, and the clock is read again at least once a second.
   claim before listener.Connection.wait_for_more_input_or(_, _, limit, _) {
     last Clock.now returned now and 0s < limit <= screen.time_left(now) and limit <= 1s
@@ -199,9 +219,10 @@ fn wait_until_stale(edit connection: listener.Connection, screen: Screen, statio
 
     input = connection.buffered()
     if not input.has('\n') and input.size <= max_line_size { continue }
-    match read_request(edit connection, station) else continue {
-      :ping => connection.send("PONG\n")
-      :login(_) | :publish(_) | :subscribe(_) | :channel(_) => refuse(edit connection, :subscribed)
+    match read_request(edit connection, edit link, station) else continue {
+      :ping => link.reply(edit connection, "PONG")
+      :login(_) | :publish(_) | :subscribe(_) | :channel(_) =>
+        link.reply(edit connection, Rejection.subscribed.reply())
     }
   }
 }

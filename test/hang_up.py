@@ -4,8 +4,11 @@
 import datetime
 import os
 import pathlib
+import random
 import secrets
+import signal
 import socket
+import struct
 import subprocess
 import tempfile
 import time
@@ -24,6 +27,12 @@ def floods(first, last):
 def by_cat(batch):
     pathlib.Path("batch").write_text(batch)
     subprocess.run(["bash", "-c", f"cat batch > /dev/tcp/127.0.0.1/{PORT}"], check=True)
+
+
+def by_reset(batch):
+    with socket.create_connection(("127.0.0.1", PORT), timeout=60) as sender:
+        sender.setsockopt(socket.SOL_SOCKET, socket.SO_LINGER, struct.pack("ii", 1, 0))
+        sender.sendall(batch.encode())
 
 
 def floods_on_air():
@@ -47,7 +56,12 @@ def expect_floods(count, batch, send=by_cat, within=2):
     )
     try:
         assert broker.stdout.readline().startswith(b"listening"), "the broker didn't start"
+
+        # However busy this machine is, the sender has gone before its first reply.
+        broker.send_signal(signal.SIGSTOP)
         send(batch)
+        broker.send_signal(signal.SIGCONT)
+
         expected = list(range(1, count + 1))
         deadline = time.time() + within
         while floods_on_air() != expected:
@@ -60,8 +74,22 @@ def expect_floods(count, batch, send=by_cat, within=2):
         broker.kill()
         log = broker.communicate()[1].decode()
 
-    assert log.count('replies to "ann" couldn\'t be delivered') == 1, log
+    assert log.count("replies to ann couldn't be delivered") == 1, log
     assert TOKEN not in log
+
+
+def draw_batch(rng):
+    """Returns a count of floods, and a batch that puts them on air and is longer than one read."""
+    batch = rng.choice(["", "PING\n", "PING\n" * 1_000]) + LOGIN
+    count = 0
+    while len(batch) < 25_000:
+        count += 1
+        batch += floods(count, count).rstrip().ljust(rng.choice([0, 0, 5_000])) + rng.choice(["\n", "\r\n"])
+        batch += rng.choice(["", "", "PING\n", "CANCEL nonsense\n", LOGIN])
+
+    extra = floods(count + 1, count + 1)
+    enders = ["HELLO\n", "\n", "LOGIN wrong\n", "SUBSCRIBE adams\n"]
+    return count, batch + rng.choice(["", extra[:-1], extra[:-2]] + [ender + extra for ender in enders])
 
 
 expect_floods(3, LOGIN + floods(1, 3))
@@ -69,3 +97,7 @@ expect_floods(50, LOGIN + floods(1, 50))
 expect_floods(4, LOGIN + floods(1, 4) + "HELLO\n" + floods(5, 5))
 expect_floods(4, LOGIN + floods(1, 4) + "LOGIN wrong\n" + floods(5, 5))
 expect_floods(4, LOGIN + floods(1, 5).removesuffix("\n"))
+
+for seed in range(20):
+    print("drawn batch", seed, flush=True)
+    expect_floods(*draw_batch(random.Random(seed)), send=[by_cat, by_reset][seed % 2], within=30)
