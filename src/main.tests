@@ -489,8 +489,37 @@ test "the reply says what a bulletin did in each county" {
     expect send(
       "ann",
       "UPGRADE flood.watch.1 flood.warning.1 {at("11:15")} {at("16:00")} adams,clay",
-    ) == "OK changed=clay late=adams"
+    ) == "OK changed=adams,clay late=adams"
     expect ticker_of("adams") == "FLOOD WARNING until Jan 9 16:00Z: ADAMS"
+  })
+}
+
+test "a late upgrade that puts the stronger warning on air is both changed and late" {
+  with_broker(() => {
+    move_clock(9h)
+    upgrade = "UPGRADE flood.warning.8 flood.emergency.8 {at("20:58")} {at("21:30")} adams,boone"
+    expect send("ann", "START flood.warning.8 {at("20:50")} {at("23:00")} adams,boone")
+      == "OK changed=adams,boone"
+    expect send("ann", "CANCEL flood.warning.8 {at("20:59")} adams") == "OK changed=adams"
+    expect send("ann", upgrade) == "OK changed=adams,boone late=adams"
+    expect send("ann", upgrade) == "OK unchanged=boone late=adams"
+    expect ticker_of("adams,boone") == "FLOOD EMERGENCY until Jan 9 21:30Z: ADAMS, BOONE"
+  })
+}
+
+test "a late upgrade that leaves a county with nothing is both changed and late" {
+  with_broker(() => {
+    move_clock(9h)
+    _ = send("screen", "SUBSCRIBE adams")
+    expect send("ann", "START tornado.watch.9 {at("20:50")} {at("23:00")} adams")
+      == "OK changed=adams"
+    expect send("ann", "CANCEL tornado.warning.8 {at("20:59")} *") == "OK unchanged=*"
+    _ = receive("screen")
+    expect send(
+      "ann",
+      "UPGRADE tornado.watch.9 tornado.warning.8 {at("20:58")} {at("21:30")} adams",
+    ) == "OK changed=adams late=adams"
+    expect receive("screen") == ["DROP adams tornado.watch.9 upgraded", all_clear]
   })
 }
 
