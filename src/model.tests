@@ -190,11 +190,11 @@ pub fn Model.publish(edit self, sent: Sent) -> Text {
     before = @picture([place])
     entries = fates.map(((named, fate)) => Entry { place, alert: named, issued: sent.issued, fate })
     @history.extend(entries)
-    if entries.any(entry => @replay()[(place, entry.alert)] != entry) {
-      late.push(place.name)
-    } else if @picture([place]) != before {
+    is_overruled = entries.any(entry => @replay()[(place, entry.alert)] != entry)
+    if is_overruled { late.push(place.name) }
+    if @picture([place]) != before {
       changed.push(place.name)
-    } else {
+    } else if not is_overruled {
       unchanged.push(place.name)
     }
   }

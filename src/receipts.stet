@@ -84,11 +84,9 @@ pub fn effect_is_what_happens(
   }
 
   proof_only(
-    match effect {
-      :changed => stands_whole and not is_as_it_was
-      :unchanged => stands_whole and is_as_it_was
-      :late => not stands_whole
-    }
+    (effect is :changed) == (not is_as_it_was)
+      and (effect is :late) == (not stands_whole)
+      and (effect is :unchanged) == (stands_whole and is_as_it_was)
   )
 }
 
