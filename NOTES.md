@@ -16,6 +16,7 @@ None.
 10. Editing the station file never loses, ends or revives a saved warning.
 11. A CANCEL with a star touches no other warning, not even one with the same hazard and level, or the one that this warning was upgraded to.
 12. A CANCEL with a star takes effect in all of its counties together or in none, even across a crash.
+13. A reply names a county under `changed` exactly when the bulletin changed what's in force there.
 
 ## Other rules
 - A bulletin is newer by the issue time that its forecaster wrote in it. At the same instant, an ending beats a start or an extension, an upgrade beats a cancellation of the weaker warning, and the later of two ending times wins.
@@ -26,7 +27,7 @@ None.
 - A newer bulletin may bring a warning back in the counties that it names, even one that was upgraded. Only a late one can't.
 - START and EXTEND have the same effect, since either may arrive first. So an EXTEND can start a warning, or bring its end forward.
 - An UPGRADE starts the stronger warning in every county that it names, even one that never had the weaker.
-- An upgrade that arrives after a newer bulletin canceled the weaker warning still starts the stronger one, though the forecaster is told `late` for that county.
+- An upgrade that arrives after a newer bulletin canceled the weaker warning still starts the stronger one. The forecaster is told both `changed` and `late` for that county.
 - An upgrade whose stronger warning is already over, or was canceled by a newer bulletin, still ends the weaker one. So a screen gets `DROP … upgraded` with no SHOW.
 - Without a station file, an upgrade has to raise the level, whatever the hazard. With one, it has to raise the level, the hazard's danger or both, and lower neither. To make any other replacement, start one warning and cancel the other.
 - A warning whose issue time is still ahead can't be canceled until a minute before that time. That only arises if the broker's clock and the forecaster's were both fast, and have been put right.

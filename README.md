@@ -76,7 +76,7 @@ For each warning in each county, the bulletin with the latest `issued` time deci
 
 An UPGRADE has to raise the level. With a station file, it has to raise the level, the hazard's danger or both, and lower neither.
 
-The reply comes once the bulletin is on disk, and says what it did, as in `OK changed=clay unchanged=boone late=adams`. In a `late` county, another bulletin overrules this one, or one half of this upgrade.
+The reply comes once the bulletin is on disk, and says what it did, as in `OK changed=clay unchanged=boone late=adams`. A county is `changed` exactly when what's in force there has changed. In a `late` county, another bulletin overrules this one, or one half of this upgrade. If the other half changed something, the county is named under both, as in `OK changed=adams,boone late=adams`.
 
 Bulletins may be sent in a batch, as by `cat batch > /dev/tcp/127.0.0.1/7400`. The whole lines that the broker has received are carried out in order, even if their sender has gone, up to any line that ends the connection. If it finds that a forecaster's replies can't be delivered, it logs that once, with their name.
 
@@ -132,7 +132,7 @@ Every rule below relies on two jobs that are only tested: putting a request toge
 - An upgrade never lowers the level, and without a station file it raises it. Each of its counties gets the stronger warning, unless a bulletin that's at least as new has ruled on that warning there.
 - An upgrade's two halves are decided separately, so one that's `late` can still change a screen. It starts the stronger warning even if a newer bulletin canceled the weaker, and ends the weaker even if a newer one canceled the stronger.
 - A bulletin is one change to the store, and its reply only says `OK` if the store confirmed that change. Sending that reply, and that the change survives a crash, are only tested.
-- Whether a county counts as `changed`, `unchanged` or `late` agrees with what the bulletin does there, at the time of saving. For a star, the `changed` counties are exactly those where the warning has gone off the air, and the `late` ones those where it's still on.
+- A county counts as `changed` exactly when the bulletin changes what's in force there, at the time of saving. It's `late` exactly when any part of the bulletin is overruled there, and `unchanged` if it's neither. For a star, the `changed` counties are exactly those where the warning has gone off the air, and the `late` ones those where it's still on.
 - Clearing out old bulletins never ends or revives a warning, unless the clock is then set back.
 - Whatever the clock says, clearing out never takes the store below 100,000 pairs of a warning and a county, or below 100,000 stars. That it keeps the newest, and that it removes anything at all, are only tested.
 

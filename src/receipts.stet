@@ -7,19 +7,35 @@ import ./state { State }
 
 type Effect =
   | changed    // What's in force is different now.
-  | unchanged  // What's in force is as it was.
+  | unchanged  // What's in force is as it was, and nothing overrules this bulletin.
   | late       // Another bulletin overrules this one, or one half of this upgrade.
+
+// What a bulletin did in one county. An upgrade has two halves, so it may be both changed and late.
+data Outcome { is_changed: Bool = false, is_late: Bool = false }
+
+fn Outcome.has(self, effect: Effect) -> Bool {
+  match effect {
+    :changed => @is_changed
+    :unchanged => not @is_changed and not @is_late
+    :late => @is_late
+  }
+}
 
 // Returns a line such as `OK changed=adams,boone late=clay`. Call it before publishing.
 pub fn receipt(before: State, bulletin: Bulletin, now: Moment) -> Text {
   reported = counties_to_report(before, bulletin, now)
   if reported.is_empty() { return "OK unchanged=*" }
 
-  counties_by_effect = reported.group_by(county => effect_in(county, before, bulletin, now))
+  outcomes = reported.map(county => (county, outcome_in(county, before, bulletin, now)))
   var line = "OK"
   for effect in Effect.all {
-    counties = counties_by_effect.get(effect) else continue
-    line.add(" {effect.name}={counties.join(",")}")
+    counties = outcomes.filter_map(((county, outcome)) => if outcome.has(effect) {
+      county[..]
+    } else {
+      none
+    })
+
+    if not counties.is_empty() { line.add(" {effect.name}={counties.join(",")}") }
   }
 
   line
@@ -39,25 +55,27 @@ fn counties_to_report(before: State, bulletin: Bulletin, now: Moment) -> List<Co
   }
 }
 
-fn effect_in(county: County, before: State, bulletin: Bulletin, now: Moment) -> Effect {
+fn outcome_in(county: County, before: State, bulletin: Bulletin, now: Moment) -> Outcome {
   spec made = bulletin.rulings()
-  claim (result is :late) == made.any(
+  claim result.is_late == made.any(
     ((warning, arriving)) => merge(before.ruling(county, warning), arriving) != arriving
   )
-  claim result is :late
-    or (result is :changed) == made.any(
-      ((warning, arriving)) => before.in_force_until(county, warning, now)
-        != arriving.in_force_until(now)
-    )
+  claim result.is_changed == made.any(
+    ((warning, arriving)) => merge(before.ruling(county, warning), arriving) == arriving
+      and before.in_force_until(county, warning, now) != arriving.in_force_until(now)
+  )
 
-  var effect = Effect.unchanged
+  var outcome = Outcome {}
   for (warning, arriving) in bulletin.rulings() {
     standing = before.ruling(county, warning)
-    if merge(standing, arriving) != arriving { return :late }
-    if standing?.in_force_until(now) != arriving.in_force_until(now) { effect = :changed }
+    if merge(standing, arriving) != arriving {
+      outcome.is_late = true
+    } else if standing?.in_force_until(now) != arriving.in_force_until(now) {
+      outcome.is_changed = true
+    }
   }
 
-  effect
+  outcome
 }
 
 // **The reply is true.** It's worked out beforehand, so this compares it with what publishing does.
@@ -72,7 +90,7 @@ pub fn effect_is_what_happens(
 
   if not bulletin.area.has(county) { return proof_only(true) }
   before = copy state
-  effect = effect_in(county, before, bulletin, now)
+  outcome = outcome_in(county, before, bulletin, now)
   state.publish(bulletin)
 
   spec stands_whole = every warning: Warning {
@@ -84,9 +102,9 @@ pub fn effect_is_what_happens(
   }
 
   proof_only(
-    (effect is :changed) == (not is_as_it_was)
-      and (effect is :late) == (not stands_whole)
-      and (effect is :unchanged) == (stands_whole and is_as_it_was)
+    outcome.has(:changed) == (not is_as_it_was)
+      and outcome.has(:late) == (not stands_whole)
+      and outcome.has(:unchanged) == (stands_whole and is_as_it_was)
   )
 }
 
@@ -103,14 +121,14 @@ pub fn star_reports_what_is_on_air(
   if bulletin.area is not :everywhere { return proof_only(true) }
   before = copy state
   is_reported = counties_to_report(before, bulletin, now).has(county)
-  effect = effect_in(county, before, bulletin, now)
+  outcome = outcome_in(county, before, bulletin, now)
   state.publish(bulletin)
 
   spec was_on_air = before.in_force_until(county, bulletin.warning, now) is not none
   spec is_on_air = state.in_force_until(county, bulletin.warning, now) is not none
   proof_only(
-    (is_reported and effect is :changed) == (was_on_air and not is_on_air)
-      and (is_reported and effect is :late) == is_on_air
-      and not (is_reported and effect is :unchanged)
+    (is_reported and outcome.has(:changed)) == (was_on_air and not is_on_air)
+      and (is_reported and outcome.has(:late)) == is_on_air
+      and not (is_reported and outcome.has(:unchanged))
   )
 }
