@@ -12,6 +12,7 @@ import time
 PORT = int(os.environ["PORT"])
 TOKEN = secrets.token_hex(16)
 MAX_RULINGS = 250_000
+MAX_WITH_CANCELS = 260_000
 MAX_LINE = 64 << 10
 EXAMPLE = pathlib.Path(__file__).resolve().parent.parent / "example.station"
 
@@ -157,6 +158,33 @@ def upgrades_at_the_limit():
     assert upgrade("ice.watch.1", "clay") == "OK changed=clay"
 
 
+def cancel_on_a_full_store():
+    """Fills a fresh store, and then takes it one pair further."""
+    forecaster = Client(f"LOGIN {TOKEN}")
+    times = f"{from_now(-600)} {from_now(7200)}"
+    assert forecaster.ask(f"START tornado.warning.1 {times} adams,boone") == "OK changed=adams,boone"
+    assert forecaster.ask(f"START flood.warning.1 {times} adams") == "OK changed=adams"
+    fill(MAX_RULINGS - 3)
+    reply = forecaster.ask(f"CANCEL tornado.warning.1 {from_now(-300)} adams,boone,clay")
+    assert reply == "OK changed=adams,boone unchanged=clay", reply
+
+
+def use_up_the_room_for_cancels():
+    """Goes on from cancel_on_a_full_store."""
+    forecaster = Client(f"LOGIN {TOKEN}")
+    counties = ",".join(f"n{i:04}" for i in range(9_999))
+    for line, expected in [
+        (f"START tornado.warning.1 {from_now(-480)} {from_now(7200)} clay", "OK late=clay"),
+        (f"EXTEND flood.warning.1 {from_now(-240)} {from_now(9000)} adams", "OK changed=adams"),
+        (f"START tornado.warning.2 {from_now(-180)} {from_now(1800)} clay", "ERR full"),
+        (f"CANCEL fog.watch.1 {from_now(-180)} {counties}", f"OK unchanged={counties}"),
+        (f"CANCEL flood.warning.1 {from_now(-120)} adams,dane", "ERR full"),
+        (f"CANCEL flood.warning.1 {from_now(-120)} *", "OK changed=adams"),
+    ]:
+        reply = forecaster.ask(line)
+        assert reply == expected, (line[:80], reply[:80])
+
+
 def largest_star():
     """Fills a fresh store with one warning, under the longest names, and cancels it everywhere."""
     warning = f"{'h' * 40}.emergency.{'9' * 18}"
@@ -249,6 +277,15 @@ try:
 
     broker = start_broker("--data", "fresh", "--station", EXAMPLE)
     example_station()
+    broker.kill()
+    broker.wait()
+
+    broker = start_broker("--data", "full")
+    cancel_on_a_full_store()
+    broker.kill()
+    broker.wait()
+    broker = start_broker("--data", "full")
+    use_up_the_room_for_cancels()
     broker.kill()
     broker.wait()
 
