@@ -4,6 +4,7 @@
 import datetime
 import os
 import pathlib
+import random
 import secrets
 import socket
 import subprocess
@@ -185,6 +186,46 @@ def use_up_the_room_for_cancels():
         assert reply == expected, (line[:80], reply[:80])
 
 
+def drawn_bulletins_at_the_limits():
+    """Takes a fresh store up to each limit and past it, and counts its pairs along the way."""
+    forecaster = Client(f"LOGIN {TOKEN}")
+    rng = random.Random(1)
+    pairs = set()
+
+    def send(line, named, limit):
+        fits = named <= pairs or len(pairs) + len(named - pairs) <= limit
+        reply = forecaster.ask(line)
+        assert reply.startswith("OK ") if fits else reply == "ERR full", (len(pairs), line[:120], reply[:80])
+        if fits:
+            pairs.update(named)
+
+    def cancel(warning, counties):
+        named = {(warning, county) for county in counties}
+        send(f"CANCEL {warning} {from_now(0)} {','.join(counties)}", named, MAX_WITH_CANCELS)
+
+    for limit in [MAX_RULINGS, MAX_WITH_CANCELS]:
+        while (room := limit - 20 - len(pairs)) > 0:
+            cancel(f"fog.watch.{len(pairs)}", [f"c{i:04}" for i in range(min(room, 10_000))])
+
+        for _ in range(400):
+            number = limit + rng.randrange(6)
+            watch, warning = f"ice.watch.{number}", f"ice.warning.{number}"
+            counties = rng.sample("abcdef", rng.randint(1, 3))
+            rest = f"{from_now(0)} {from_now(3600)} {','.join(counties)}"
+            named = {(watch, county) for county in counties}
+            kind = rng.choice(["START", "EXTEND", "UPGRADE", "CANCEL", "star"])
+            if kind == "CANCEL":
+                cancel(rng.choice([watch, warning]), counties)
+            elif kind == "star":
+                send(f"CANCEL {watch} {from_now(0)} *", set(), 0)
+            elif kind == "UPGRADE":
+                send(f"UPGRADE {watch} {warning} {rest}", named | {(warning, c) for c in counties}, MAX_RULINGS)
+            else:
+                send(f"{kind} {watch} {rest}", named, MAX_RULINGS)
+
+    assert len(pairs) == MAX_WITH_CANCELS
+
+
 def largest_star():
     """Fills a fresh store with one warning, under the longest names, and cancels it everywhere."""
     warning = f"{'h' * 40}.emergency.{'9' * 18}"
@@ -277,6 +318,11 @@ try:
 
     broker = start_broker("--data", "fresh", "--station", EXAMPLE)
     example_station()
+    broker.kill()
+    broker.wait()
+
+    broker = start_broker("--data", "drawn")
+    drawn_bulletins_at_the_limits()
     broker.kill()
     broker.wait()
 
