@@ -104,7 +104,7 @@ The star has to stand alone, and only CANCEL takes it. Any other star among coun
 
 ### Errors
 A refused request gets `ERR` and a word, and changes nothing. src/rejection.stet explains the words, apart from these:
-- `full`: there's no room in memory, on the disk or in the store, which holds 250,000 pairs of a warning and a county. A star needs no new pair.
+- `full`: there's no room in memory, on the disk or in the store, which counts pairs of a warning and a county. A START, EXTEND or UPGRADE may take it up to 250,000 pairs, and a CANCEL with a list up to 260,000. A bulletin that adds no pair, or a star, is never refused for either limit.
 - `down`: the bulletin may or may not have been saved, so send it again.
 - `too_long` and `busy`: the line is over 64 KB, or there are too many connections. The last 16 connections are kept for forecasters whose first request is LOGIN.
 
@@ -152,14 +152,14 @@ Every rule below relies on two jobs that are only tested: putting a request toge
 
 ## What's checked at run time
 - The store refuses any change that replaces a saved ruling or star with an older one, or forgets a recent one. It's also proved that the broker makes no such change.
-- The store keeps to its 250,000 pairs, and every name is checked as it's read.
+- The store keeps to its 260,000 pairs, only a CANCEL takes it past 250,000, and every name is checked as it's read.
 
 ## What's only tested
 - The text of requests, replies, updates and the ticker. A plain model (src/model.tests) checks these on generated bulletins, with three hazards, all four levels and several days. It also checks the running broker as its clock is moved, even by years, and its power fails, and that a screen is woken for each change and expiry.
 - That editing, adding or removing the station file loses, ends and revives nothing. The model's runs restart the broker with generated files, and compare a channel's screen as well.
 - Local times, including both changes of the clocks, and that a bad station file leaves the data untouched.
 - That a confirmed bulletin survives a crash or a power failure, that an upgrade or a star is saved whole or not at all, and that nobody hears of a bulletin before it's on disk.
-- That a full store or disk refuses an upgrade whole, and leaves the weaker warning standing, and that a star still works when the store is full.
+- That a full store or disk refuses an upgrade whole, and leaves the weaker warning standing, and that a CANCEL has its extra room, and a star still works when that's full too.
 - Connections that are cut, stall or meet a shutdown partway through a bulletin.
 - That a batch is carried out though its sender has hung up or stopped reading, and that this is logged once.
 - That a token reaches no reply, log or file, and that one which is taken off the list stops working after a restart.

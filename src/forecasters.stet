@@ -8,7 +8,7 @@ import server/saved_state
 import ./bulletins { Bulletin }
 import ./receipts
 import ./rejection { Rejection }
-import ./state { State, database }
+import ./state { State, database, max_rulings }
 
 // Only `log_in` can make one of these.
 pub type Forecaster { pub readonly name: Text }
@@ -41,14 +41,25 @@ pub fn Forecaster.publish(self, bulletin: Bulletin) -> Text {
       State.publish never called and described == bulletin and last Clock.now returned at
     }
 
-    // A bulletin is only refused here if it's dated more than a minute ahead.
-    claim last Clock.now returned now and succeeds == (bulletin.issued <= now + 1m)
+    // A bulletin is only refused here if it's dated more than a minute ahead, or if it needs room
+    // that's kept for cancellations. The table has its own limit for those.
+    claim last Clock.now returned now
+      and succeeds
+        == (bulletin.issued <= now + 1m
+          and (bulletin.action is :cancel
+            or state.ruling_count() <= old state.ruling_count()
+            or state.ruling_count() <= 250_000))
 
     // The change's own time won't do, since it doesn't follow a small step back as screens do.
     now = Clock.now()
     if bulletin.is_from_future(now) { fail Rejection.future }
     reply = receipts.receipt(state, bulletin, now)
+    room = max(max_rulings, state.ruling_count())
     state.publish(bulletin)
+    if bulletin.action is not :cancel and state.ruling_count() > room {
+      fail error.new(507, "the store is full, at {max_rulings} pairs")
+    }
+
     reply
   }) catch e {
     match e {

@@ -6,7 +6,10 @@ import ./bulletins { Bulletin }
 import ./names { County, Warning }
 import ./rulings { Ruling, merge }
 
-const max_rulings = 250_000
+// Only a CANCEL may take the store past the first of these, so that a full store doesn't keep a
+// warning on air.
+pub const max_rulings = 250_000
+const max_rulings_with_cancels = 260_000
 
 // Forgetting can't be undone, and it goes by a clock that may be wrong. So this many of the newest
 // rulings are kept, and as many stars, however old they seem.
@@ -30,7 +33,7 @@ StarIndexes is store.Indexes<Warning, Moment> {
 
 pub type State {
   rulings: store.Table<(County, Warning), Ruling, store.InMemory, RulingIndexes> =
-    store.Table(max_rows: max_rulings),
+    store.Table(max_rows: max_rulings_with_cancels),
 
   // When each warning was last canceled everywhere, by a star. That's the ruling in every county
   // that has none of its own, so a late bulletin can't take the warning to a new one.
@@ -228,6 +231,8 @@ pub fn State.forget_old_stars(edit self, now: Moment, limit: Size, keep: Size) -
 
   outdated.size
 }
+
+pub fn State.ruling_count(self) -> Size { @rulings.size() }
 
 pub fn State.ruling(self, county: County, warning: Warning) -> Ruling? {
   @rulings.get((county, warning)) else @stars.get(warning).map(issued => cancellation(issued))

@@ -235,6 +235,11 @@ def largest_star():
         area = ",".join(counties[done : done + 1_500])
         assert forecaster.ask(f"START {warning} {from_now(0)} {from_now(3600)} {area}") == f"OK changed={area}"
 
+    # The star rewrites these too.
+    for done in range(MAX_RULINGS, MAX_WITH_CANCELS, 1_000):
+        area = ",".join(f"{i:040}" for i in range(done, done + 1_000))
+        assert forecaster.ask(f"CANCEL {warning} {from_now(0)} {area}") == f"OK unchanged={area}"
+
     sample = counties[::250] + counties[-1:]
     screen = Screen(sample)
     assert len(screen.shown) == len(sample)
