@@ -544,6 +544,34 @@ test "a bulletin from the future is refused, but a clock may be a minute fast" {
   })
 }
 
+test "a warning from a fast clock is canceled by a bulletin with its own issue time" {
+  with_broker(() => {
+    ahead = "2028-01-09T21:00:00Z"
+    move_clock(24h * 365 + 9h)
+    expect send("ann", "START tornado.warning.1 {ahead} 2028-01-09T22:00:00Z adams,boone")
+      == "OK changed=adams,boone"
+
+    move_clock(24h * -365)
+    for (bulletin, reply) in [
+      ("CANCEL tornado.warning.1 {at("21:00")} *", "OK late=adams,boone"),
+      ("CANCEL tornado.warning.1 2028-01-09T21:00:01Z *", "ERR future"),
+      ("CANCEL tornado.warning.2 {ahead} *", "ERR future"),
+      ("CANCEL tornado.warning.1 {ahead} adams,clay", "ERR future"),
+      ("EXTEND tornado.warning.1 {ahead} 2028-01-09T23:00:00Z adams", "ERR future"),
+      ("CANCEL tornado.warning.1 {ahead} adams", "OK changed=adams"),
+      ("CANCEL tornado.warning.1 {ahead} *", "OK changed=boone"),
+      ("CANCEL tornado.warning.1 {ahead} *", "OK unchanged=*"),
+      ("START tornado.warning.1 {at("21:00")} {at("22:00")} adams,clay", "OK late=adams,clay"),
+    ] {
+      expect send("ann", bulletin) == reply
+    }
+
+    power_loss()
+    start([])
+    expect ticker_of("adams,boone") == "NO WARNINGS IN FORCE"
+  })
+}
+
 // Adds as many rulings as are always kept.
 fn add_100_000_rulings(issued: Str) {
   counties = List.filled_by(10_000, i => "c{i}").join(",")
