@@ -111,6 +111,7 @@ pub type Model {
   pub now: Time = latest_issue,
   pub file: Listing? = none,
   history: List<Entry> = [],
+  stars: List<(Alert, Time)> = [],  // These also rule in all the counties that no test names.
 }
 
 pub fn Model.new(cast: Cast) -> Model { Model { cast } }
@@ -167,6 +168,17 @@ fn Model.is_upgrade(self, from: Alert, to: Alert) -> Bool {
   Int(to.level) >= Int(from.level) and first_listed == to.hazard
 }
 
+fn Model.cancels_what_decides(self, sent: Sent) -> Bool {
+  alert = @cast[sent.role]
+  matching = Place.all.filter(place => @replay().get((place, alert))?.issued == sent.issued)
+  latest_star = @stars.filter(star => star.0 == alert).map(star => star.1).max()
+  match sent.kind {
+    :cancel => sent.places.all(place => matching.has(place))
+    :star => not matching.is_empty() or latest_star == sent.issued
+    :start | :extend | :upgrade(_) => false
+  }
+}
+
 // Returns the forecaster's reply.
 pub fn Model.publish(edit self, sent: Sent) -> Text {
   alert = @cast[sent.role]
@@ -177,7 +189,7 @@ pub fn Model.publish(edit self, sent: Sent) -> Text {
     return "ERR weaker"
   }
 
-  if sent.issued > @now { return "ERR future" }
+  if sent.issued > @now and not @cancels_what_decides(sent) { return "ERR future" }
   fates: List<(Alert, Fate)> = match sent.kind {
     :start | :extend => [(alert, :lasts(sent.until))]
     :cancel => [(alert, :canceled)]
@@ -204,6 +216,7 @@ pub fn Model.publish(edit self, sent: Sent) -> Text {
 
 fn Model.cancel_everywhere(edit self, alert: Alert, issued: Time) -> Text {
   before = @picture(Place.all)
+  @stars.push((alert, issued))
   for place in Place.all {
     @history.push(Entry { place, alert, issued, fate: :canceled })
   }

@@ -317,6 +317,28 @@ pub spec fn State.in_force_until(self, county: County, warning: Warning, now: Mo
   if @ruling(county, warning)?.verdict is some(:until(end)) and now < end { end } else { none }
 }
 
+// **No warning is stuck.** Whatever the clock says, a CANCEL that's dated like the bulletin that put
+// a warning in force is accepted, and ends it. Nothing calls this.
+pub fn a_warning_can_always_be_canceled(
+  edit state: State,
+  cancel: Bulletin,
+  county: County,
+  now: Moment,
+) -> ProofOnly<Bool> {
+  claim result
+
+  if cancel.action is not :cancel
+      or (cancel.area is :counties(named) and named != [county])
+      or state.ruling(county, cancel.warning)?.in_force_until(now) is none
+      or state.ruling(county, cancel.warning)?.issued != cancel.issued {
+    return proof_only(true)
+  }
+
+  is_refused = cancel.is_from_future(now)
+  state.publish(cancel)
+  proof_only(not is_refused and state.in_force_until(county, cancel.warning, now) is none)
+}
+
 spec fn hear(standing: Ruling?, arriving: Ruling?) -> Ruling? {
   if arriving is some(ruling) { merge(standing, ruling) } else { standing }
 }
