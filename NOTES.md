@@ -30,7 +30,7 @@ None.
 - An upgrade that arrives after a newer bulletin canceled the weaker warning still starts the stronger one. The forecaster is told both `changed` and `late` for that county.
 - An upgrade whose stronger warning is already over, or was canceled by a newer bulletin, still ends the weaker one. So a screen gets `DROP … upgraded` with no SHOW.
 - Without a station file, an upgrade has to raise the level, whatever the hazard. With one, it has to raise the level, the hazard's danger or both, and lower neither. To make any other replacement, start one warning and cancel the other.
-- A warning whose issue time is still ahead can't be canceled until a minute before that time. That only arises if the broker's clock and the forecaster's were both fast, and have been put right.
+- For a CANCEL that's dated ahead, the bulletin that decides a warning may be of any kind, even one that ended it. An earlier star decides in the counties that have nothing newer, so a star may always be repeated until there's a later one.
 - A warning is in force from the arrival of its bulletin until just before its ending time. A bulletin that arrives after its own ending time is accepted, and still overrules older ones.
 - Expiry goes by the machine's clock. If that's set back, a warning whose end is ahead again returns to every screen, unless it has been forgotten.
 - A screen that reads slowly skips ahead to what's in force, so it may never see a warning that has already ended. One that holds up an update for a minute by not reading is disconnected.

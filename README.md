@@ -72,7 +72,7 @@ A request is one line of up to 64 KB. `PING` gets `PONG` at any time.
     CANCEL warning issued *
     UPGRADE warning stronger-warning issued until counties
 
-For each warning in each county, the bulletin with the latest `issued` time decides, whenever it arrives. So it's always safe to send one again. EXTEND gives the counties that it names a new ending time, and may add new ones. `until` has to be in the 30 days after `issued`, and `issued` at most a minute ahead of the broker's clock.
+For each warning in each county, the bulletin with the latest `issued` time decides, whenever it arrives. So it's always safe to send one again. EXTEND gives the counties that it names a new ending time, and may add new ones. `until` has to be in the 30 days after `issued`, and `issued` at most a minute ahead of the broker's clock, with one exception below.
 
 An UPGRADE has to raise the level. With a station file, it has to raise the level, the hazard's danger or both, and lower neither.
 
@@ -88,6 +88,16 @@ A CANCEL with `*` cancels that one warning everywhere, even if its county or haz
     OK changed=adams,boone late=st_louis
 
 The star has to stand alone, and only CANCEL takes it. Any other star among counties gets `ERR county`.
+
+**To end a warning from a fast clock,** once the clocks have been put right, send a CANCEL with exactly the issue time of that warning's latest bulletin. It's accepted, though it's dated ahead, if a bulletin with that time now decides the warning in every county that it lists, or for a star in at least one. Anything else that's over a minute ahead gets `ERR future`.
+
+    START tornado.warning.1 2028-01-09T21:00:00Z 2028-01-09T22:00:00Z adams,boone
+    OK changed=adams,boone
+    (the clocks are set back to 2027)
+    CANCEL tornado.warning.1 2028-01-09T21:00:00Z *
+    OK changed=adams,boone
+
+Use a new number afterwards, since any bulletin for the old one is `late` until that time has passed.
 
 ### Screens
 `SUBSCRIBE counties` gets `OK` and an update with all that's in force there, and then another update whenever that changes. A screen starts out empty on each connection. An update is any number of SHOW lines, then any number of DROP lines, and always a TICKER line last.
@@ -128,6 +138,7 @@ Every rule below relies on two jobs that are only tested: putting a request toge
 - With a station file, no bulletin that's published starts or extends a warning for an unlisted county or hazard, and no upgrade lowers the danger.
 - A bulletin decides a warning in each county where it's the newest for that warning. It changes nothing in a county that it doesn't name, or about a warning that it doesn't name. A star counts as naming every county.
 - A star leaves its warning in force nowhere, unless a newer bulletin put it there, and changes no other warning.
+- Whatever the clock says, a CANCEL with the issue time of the bulletin that keeps a warning in force in a county isn't refused as `future`, if it names that county alone or is a star. Once it's saved, the warning has ended there.
 - A bulletin never changes what a newer one ruled, so a late one revives nothing. Two accepted bulletins leave the same result in either order, even in a tie.
 - An upgrade never lowers the level, and without a station file it raises it. Each of its counties gets the stronger warning, unless a bulletin that's at least as new has ruled on that warning there.
 - An upgrade's two halves are decided separately, so one that's `late` can still change a screen. It starts the stronger warning even if a newer bulletin canceled the weaker, and ends the weaker even if a newer one canceled the stronger.

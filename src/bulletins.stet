@@ -131,7 +131,7 @@ spec fn is_listed(station: Station?, warning: Warning, counties: [County]) -> Bo
   listed.hazards.has(warning.hazard) and counties.all(county => listed.on_air_names.has(county))
 }
 
-// A bulletin that was dated next year would overrule every attempt to cancel it.
+// A bulletin that was dated next year would overrule every one that's dated now.
 pub fn Bulletin.is_from_future(self, now: Moment) -> Bool { @issued > now + max_clock_skew }
 
 // What this bulletin rules in each of its counties.

@@ -41,18 +41,18 @@ pub fn Forecaster.publish(self, bulletin: Bulletin) -> Text {
       State.publish never called and described == bulletin and last Clock.now returned at
     }
 
-    // A bulletin is only refused here if it's dated more than a minute ahead, or if it needs room
-    // that's kept for cancellations. The table has its own limit for those.
+    // A bulletin is only refused here if it's too early, or if it needs room that's kept for
+    // cancellations. The table has its own limit for those.
     claim last Clock.now returned now
       and succeeds
-        == (bulletin.issued <= now + 1m
+        == (not (old state).is_too_early(bulletin, now)
           and (bulletin.action is :cancel
             or state.ruling_count() <= old state.ruling_count()
             or state.ruling_count() <= 250_000))
 
     // The change's own time won't do, since it doesn't follow a small step back as screens do.
     now = Clock.now()
-    if bulletin.is_from_future(now) { fail Rejection.future }
+    if state.is_too_early(bulletin, now) { fail Rejection.future }
     reply = receipts.receipt(state, bulletin, now)
     room = max(max_rulings, state.ruling_count())
     state.publish(bulletin)

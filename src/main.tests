@@ -572,6 +572,27 @@ test "a warning from a fast clock is canceled by a bulletin with its own issue t
   })
 }
 
+test "a CANCEL that's dated ahead has to match what decides now, which may be a star" {
+  with_broker(() => {
+    move_clock(2h)
+    publish("START flood.watch.1 {at("13:00")} {at("15:00")} adams,boone")
+    publish("EXTEND flood.watch.1 {at("13:10")} {at("16:00")} boone")
+    publish("CANCEL fog.watch.1 {at("13:00")} *")
+
+    move_clock(-2h)
+    for (bulletin, reply) in [
+      ("CANCEL flood.watch.1 {at("13:00")} adams,boone", "ERR future"),
+      ("CANCEL flood.watch.1 {at("13:00")} *", "OK changed=adams late=boone"),
+      ("CANCEL flood.watch.1 {at("13:10")} *", "OK changed=boone"),
+      ("CANCEL flood.watch.1 {at("13:00")} *", "ERR future"),
+      ("CANCEL fog.watch.1 {at("13:00")} *", "OK unchanged=*"),
+      ("CANCEL fog.watch.1 {at("13:00")} clay", "OK unchanged=clay"),
+    ] {
+      expect send("ann", bulletin) == reply
+    }
+  })
+}
+
 // Adds as many rulings as are always kept.
 fn add_100_000_rulings(issued: Str) {
   counties = List.filled_by(10_000, i => "c{i}").join(",")

@@ -11,7 +11,7 @@ pub type Rejection =
   | subscribed            // A screen can only send PING.
   | token                 // The token isn't a forecaster's.
   | login                 // Only a forecaster who has logged in can publish.
-  | future                // The bulletin's issue time is still to come.
+  | future                // The bulletin's issue time is over a minute ahead.
 
 pub fn Rejection.reply(self) -> Text {
   if self is :unlisted(names) { "ERR unlisted {names.join(",")}" } else { "ERR {@name}" }

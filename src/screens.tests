@@ -17,7 +17,7 @@ fn moment(at: Time) -> Moment { time.parse(model.text_of(at)) else panic("not a 
 fn reply_to(line: Str, edit state: State, now: Moment, file: Station? = none) -> Text {
   request = protocol.parse(line, file) catch reason { return reason.reply() }
   :publish(bulletin) = request else panic("not a bulletin")
-  if bulletin.is_from_future(now) { return "ERR future" }
+  if state.is_too_early(bulletin, now) { return "ERR future" }
   reply = receipts.receipt(state, bulletin, now)
   state.publish(bulletin)
   reply

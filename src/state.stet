@@ -232,6 +232,34 @@ pub fn State.forget_old_stars(edit self, now: Moment, limit: Size, keep: Size) -
   outdated.size
 }
 
+// Returns whether the bulletin gets `ERR future`. A warning that was issued by a fast clock can
+// only be ended by a CANCEL that's dated like it, so that one is let through.
+pub fn State.is_too_early(self, bulletin: Bulletin, now: Moment) -> Bool {
+  spec is_dated_like_its_warning = match bulletin.area {
+    :counties(named) => every county in named {
+      @ruling(county, bulletin.warning)?.issued == bulletin.issued
+    }
+    :everywhere => @stars.get(bulletin.warning) == bulletin.issued
+      or any county: County { @ruling(county, bulletin.warning)?.issued == bulletin.issued }
+  }
+
+  claim result
+    == (bulletin.issued > now + 1m
+      and not (bulletin.action is :cancel and is_dated_like_its_warning))
+
+  if not bulletin.is_from_future(now) { return false }
+  if bulletin.action is not :cancel { return true }
+
+  (warning, issued) = (bulletin.warning, bulletin.issued)
+  match bulletin.area {
+    :counties(named) => not named.all(county => @ruling(county, warning)?.issued == issued)
+
+    // An earlier star decides in every county that has no ruling of its own.
+    :everywhere => @stars.get(warning) != issued
+      and not @counties_of(warning).any(county => @ruling(county, warning)?.issued == issued)
+  }
+}
+
 pub fn State.ruling_count(self) -> Size { @rulings.size() }
 
 pub fn State.ruling(self, county: County, warning: Warning) -> Ruling? {
@@ -317,8 +345,8 @@ pub spec fn State.in_force_until(self, county: County, warning: Warning, now: Mo
   if @ruling(county, warning)?.verdict is some(:until(end)) and now < end { end } else { none }
 }
 
-// **No warning is stuck.** Whatever the clock says, a CANCEL that's dated like the bulletin that put
-// a warning in force is accepted, and ends it. Nothing calls this.
+// **No warning is stuck.** Whatever the clock says, a CANCEL that's dated like the bulletin that
+// put a warning in force is accepted, and ends it. Nothing calls this.
 pub fn a_warning_can_always_be_canceled(
   edit state: State,
   cancel: Bulletin,
@@ -334,7 +362,7 @@ pub fn a_warning_can_always_be_canceled(
     return proof_only(true)
   }
 
-  is_refused = cancel.is_from_future(now)
+  is_refused = state.is_too_early(cancel, now)
   state.publish(cancel)
   proof_only(not is_refused and state.in_force_until(county, cancel.warning, now) is none)
 }
