@@ -92,6 +92,41 @@ def many_screens():
     return 200 * 10 + 250
 
 
+def repeats_with_large_screens():
+    """Needs a fresh store."""
+    counties = [f"county_{i:03}" for i in range(254)]
+    areas = [",".join(counties[i : i + 10]) for i in range(200)]
+    times = f"{from_now(-60)} {from_now(3600)}"
+    starts = [f"START flood.warning.{i} {times} {area}" for i, area in enumerate(areas)]
+    stars = [f"CANCEL fog.watch.{i} {from_now(0)} *" for i in range(200)]
+    forecaster = Client(f"LOGIN {TOKEN}")
+    for i, area in enumerate(areas):
+        assert forecaster.ask(starts[i]) == f"OK changed={area}"
+        assert forecaster.ask(f"CANCEL fog.watch.{i} {from_now(-30)} {counties[0]}").startswith("OK")
+        assert forecaster.ask(stars[i]) == "OK unchanged=*"
+
+    screens = [Screen(counties) for _ in range(200)]
+    for lines, replies in [
+        (starts, [f"OK unchanged={area}" for area in areas]),
+        (stars, ["OK unchanged=*"] * 200),
+        (
+            [f"CANCEL flood.warning.{i} {from_now(-600)} {area}" for i, area in enumerate(areas)],
+            [f"OK late={area}" for area in areas],
+        ),
+        (
+            [f"START fog.watch.{i} {times} {area}" for i, area in enumerate(areas)],
+            [f"OK late={area}" for area in areas],
+        ),
+    ]:
+        began = time.time()
+        forecaster.socket.sendall("".join(f"{line}\n" for line in lines).encode())
+        for reply in replies:
+            assert forecaster.input.readline() == f"{reply}\n"
+            assert time.time() - began < 2, f"too slow, in the batch that begins {lines[0]}"
+
+    assert all(screen.ask("PING") == "PONG" for screen in screens), "a screen was sent an update"
+
+
 def expiry():
     screen = Screen(["adams"])
     began = time.time()
@@ -323,6 +358,11 @@ try:
 
     broker = start_broker("--data", "fresh", "--station", EXAMPLE)
     example_station()
+    broker.kill()
+    broker.wait()
+
+    broker = start_broker("--data", "repeated")
+    timed("repeats with 200 large screens", repeats_with_large_screens)
     broker.kill()
     broker.wait()
 
