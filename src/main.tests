@@ -660,6 +660,46 @@ test "nobody hears of a bulletin until it's on disk" {
   })
 }
 
+test "a repeat isn't confirmed before the bulletin that it repeats is on disk" {
+  with_broker(() => {
+    log_in("bo")
+    set_disk_fault(:slow(4s))
+    expect write_bytes("ann", "{flood(1)}\n", 1s).bytes().is_empty()
+    expect write_bytes("bo", "{flood(1)}\n", 1s).bytes().is_empty()
+    expect write_bytes("bo", "", 10s).bytes() == "OK unchanged=adams\n"
+    power_loss()
+    set_disk_fault(:ok)
+    start([])
+    expect warnings_in("adams") == ["adams flood.watch.1 {at("15:00")}"]
+  })
+}
+
+test "a confirmed repeat survives a power failure, though the first try was never synced" {
+  with_broker(() => {
+    set_disk_fault(each(:slow(4s), :error))
+    expect not write_bytes("ann", "{flood(1)}\n", 1s).bytes().starts_with("OK")
+    kill()
+    set_disk_fault(:ok)
+    start([])
+
+    log_in("bo")
+    expect send("bo", flood(1)).starts_with("OK")
+    power_loss()
+    start([])
+    expect warnings_in("adams") == ["adams flood.watch.1 {at("15:00")}"]
+  })
+}
+
+test "if a bulletin can't be saved, a repeat that was waiting behind it isn't confirmed" {
+  with_broker(() => {
+    for i in 0..2 { log_in("client-{i}") }
+    set_disk_fault(each(:full, :error))
+    replies = simulate(only: [], () => tasks.map_index(2, i => send("client-{i}", flood(1))))
+    expect replies.all(reply => not reply.starts_with("OK"))
+    expect not send("ann", flood(1)).starts_with("OK")
+  })
+}
+
 test "a saved bulletin's reply doesn't wait for the bulletins behind it" {
   with_broker(() => {
     set_disk_fault(:slow(2s))
@@ -1268,5 +1308,22 @@ test "the running broker matches the model, and wakes a screen just when its boa
     plain.file = none
     start(without_file)
     subscribe("last", Place.all, plain)
+  })
+}
+
+// Any write makes the screens that cover its county work out their boards again.
+test "a bulletin is written to the store exactly when it rules something new" (
+  cast: Cast,
+  bulletins: List<Sent>,
+) {
+  with_broker(() => {
+    var plain = Model(cast)
+    set_clock(plain.now)
+    for sent in bulletins + bulletins {
+      before = copy plain
+      writes = count_writes_containing("")
+      expect send("ann", sent.line(cast)) == plain.publish(sent)
+      expect (count_writes_containing("") == writes) == plain.rules_as(before)
+    }
   })
 }

@@ -125,6 +125,16 @@ fn Model.replay(self) -> Map<(Place, Alert), Entry> {
   last_words
 }
 
+fn Model.latest_star(self, alert: Alert) -> Time? {
+  @stars.filter(star => star.0 == alert).map(star => star.1).max()
+}
+
+// Returns whether the same bulletins decide every warning in every county.
+pub fn Model.rules_as(self, other: Model) -> Bool {
+  @replay() == other.replay()
+    and @cast.all(alert => @latest_star(alert) == other.latest_star(alert))
+}
+
 pub fn Model.picture(self, coverage: [Place]) -> Picture {
   var picture = Picture()
   for key, entry in @replay() {
@@ -171,10 +181,9 @@ fn Model.is_upgrade(self, from: Alert, to: Alert) -> Bool {
 fn Model.cancels_what_decides(self, sent: Sent) -> Bool {
   alert = @cast[sent.role]
   matching = Place.all.filter(place => @replay().get((place, alert))?.issued == sent.issued)
-  latest_star = @stars.filter(star => star.0 == alert).map(star => star.1).max()
   match sent.kind {
     :cancel => sent.places.all(place => matching.has(place))
-    :star => not matching.is_empty() or latest_star == sent.issued
+    :star => not matching.is_empty() or @latest_star(alert) == sent.issued
     :start | :extend | :upgrade(_) => false
   }
 }
