@@ -51,4 +51,6 @@ None.
 - No screen sees a saved warning in a county that has been taken out of the file. It can still be canceled, and it shows again if the county is put back before it ends.
 - An on-air name is only repeated if it's written in exactly the same way, so `Adams` and `ADAMS` may both be listed.
 - In the station file, a line's first word is in capitals, and a comment's `#` is its very first character. A byte order mark is ignored. A channel may repeat a county, as SUBSCRIBE may.
+- A bulletin adds no pair where a star overrules it, or already says the same. One that's a repeat or is overruled in full needs no room at all, so it can get `OK` from a full store.
+- A star is saved if it's the latest for its warning, even if it's `late` in every county that its reply names, since it rules in the others. So unlike a repeat, it may take longer with many screens.
 - What a bulletin ruled takes up room until 30 days after it was issued, and for as long as it's among the newest 100,000 pairs. A bulletin that would add pairs past its limit is refused whole. Pairs that CANCELs have added count toward both limits, so above 250,000 a START, EXTEND or UPGRADE only works if it adds none.

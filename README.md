@@ -72,7 +72,7 @@ A request is one line of up to 64 KB. `PING` gets `PONG` at any time.
     CANCEL warning issued *
     UPGRADE warning stronger-warning issued until counties
 
-For each warning in each county, the bulletin with the latest `issued` time decides, whenever it arrives. So it's always safe to send one again. EXTEND gives the counties that it names a new ending time, and may add new ones. `until` has to be in the 30 days after `issued`, and `issued` at most a minute ahead of the broker's clock, with one exception below.
+For each warning in each county, the bulletin with the latest `issued` time decides, whenever it arrives. So it's always safe to send one again, and a repeat takes no longer for there being screens. EXTEND gives the counties that it names a new ending time, and may add new ones. `until` has to be in the 30 days after `issued`, and `issued` at most a minute ahead of the broker's clock, with one exception below.
 
 An UPGRADE has to raise the level. With a station file, it has to raise the level, the hazard's danger or both, and lower neither.
 
@@ -169,7 +169,8 @@ Every rule below relies on two jobs that are only tested: putting a request toge
 - The text of requests, replies, updates and the ticker. A plain model (src/model.tests) checks these on generated bulletins, with three hazards, all four levels and several days. It also checks the running broker as its clock is moved, even by years, and its power fails, and that a screen is woken for each change and expiry.
 - That editing, adding or removing the station file loses, ends and revives nothing. The model's runs restart the broker with generated files, and compare a channel's screen as well.
 - Local times, including both changes of the clocks, and that a bad station file leaves the data untouched.
-- That a confirmed bulletin survives a crash or a power failure, that an upgrade or a star is saved whole or not at all, and that nobody hears of a bulletin before it's on disk.
+- That a confirmed bulletin survives a crash or a power failure, that an upgrade or a star is saved whole or not at all, and that nobody hears of a bulletin before it's on disk, even by repeating it.
+- That a bulletin which is a repeat, or is overruled in full, writes nothing, and is quick with 200 large screens.
 - That a full store or disk refuses an upgrade whole, and leaves the weaker warning standing, and that a CANCEL has its extra room, and a star still works when that's full too.
 - Connections that are cut, stall or meet a shutdown partway through a bulletin.
 - That a batch is carried out though its sender has hung up or stopped reading, and that this is logged once.

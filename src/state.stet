@@ -162,7 +162,8 @@ fn State.cancel_everywhere(edit self, warning: Warning, issued: Moment) {
 
   // This includes where it seems to be over, since the clock may yet be set back.
   @record(warning, cancellation(issued), @counties_of(warning))
-  @stars.put(warning, max(issued, @stars.get(warning) else issued))
+  if @stars.get(warning) is some(latest) and latest >= issued { return }
+  @stars.put(warning, issued)
 }
 
 fn cancellation(issued: Moment) -> Ruling { Ruling { issued, verdict: :canceled } }
@@ -176,12 +177,21 @@ fn State.record(edit self, warning: Warning, ruling: Ruling, counties: [County])
   }
 
   claim identical(@stars, old @stars)
+
+  // A row is only added or replaced where the ruling changes.
   claim every key: (County, Warning) {
-    @rulings.has(key) == ((old @rulings).has(key) or (key.1 == warning and counties.has(key.0)))
+    @rulings.get(key)
+      == if @ruling(key.0, key.1) == (old self).ruling(key.0, key.1) {
+        (old @rulings).get(key)
+      } else {
+        ruling
+      }
   }
 
+  // Even writing a row as it was would make its county's screens work out their boards again.
   for county in counties {
-    @rulings.put((county, warning), merge(@ruling(county, warning), ruling))
+    if @ruling(county, warning) is some(standing) and not ruling.outranks(standing) { continue }
+    @rulings.put((county, warning), ruling)
   }
 }
 

@@ -109,6 +109,7 @@ def repeats_with_large_screens():
     for lines, replies in [
         (starts, [f"OK unchanged={area}" for area in areas]),
         (stars, ["OK unchanged=*"] * 200),
+        ([f"CANCEL fog.watch.{i} {from_now(-600)} *" for i in range(200)], ["OK unchanged=*"] * 200),
         (
             [f"CANCEL flood.warning.{i} {from_now(-600)} {area}" for i, area in enumerate(areas)],
             [f"OK late={area}" for area in areas],
