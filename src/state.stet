@@ -144,6 +144,13 @@ pub fn State.publish(edit self, bulletin: Bulletin) {
     }
   }
 
+  // No row is lost or goes back to an older ruling, which is what the store's rule asks.
+  claim every key: (County, Warning) {
+    if (old @rulings).get(key) is some(earlier) {
+      @rulings.get(key) is some(later) and not earlier.outranks(later)
+    }
+  }
+
   match bulletin.area {
     :counties(counties) => {
       for (warning, ruling) in bulletin.rulings() { @record(warning, ruling, counties) }
