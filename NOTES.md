@@ -23,14 +23,14 @@ None.
 - A CANCEL with a star counts as one that names every county, listed or not. Its reply names just those where the warning was in force, and is `OK unchanged=*` if there are none.
 - A star covers counties that its warning hasn't reached yet, or rule 2 would break. A bulletin that's no newer than the star is `late` in every county, even if the star got `OK unchanged=*`. So a star with a wrong number also overrules an older START of that number that's still on its way.
 - A star doesn't count toward the store's pairs, so it works when the store is full. The latest star for each warning is kept until 30 days after it was issued, and for as long as it's among the newest 100,000 stars.
-- A star over so many counties that its change doesn't fit in memory changes nothing, and its forecaster is disconnected without a reason. The largest possible, over 250,000 counties, fits in a limit of 1 GB but not in 512 MB.
+- A star over so many counties that its change doesn't fit in memory changes nothing, and its forecaster is disconnected without a reason. The largest possible, over 260,000 counties, fits in a limit of 1 GB but not in 512 MB.
 - A newer bulletin may bring a warning back in the counties that it names, even one that was upgraded. Only a late one can't.
 - START and EXTEND have the same effect, since either may arrive first. So an EXTEND can start a warning, or bring its end forward.
 - An UPGRADE starts the stronger warning in every county that it names, even one that never had the weaker.
 - An upgrade that arrives after a newer bulletin canceled the weaker warning still starts the stronger one. The forecaster is told both `changed` and `late` for that county.
 - An upgrade whose stronger warning is already over, or was canceled by a newer bulletin, still ends the weaker one. So a screen gets `DROP … upgraded` with no SHOW.
 - Without a station file, an upgrade has to raise the level, whatever the hazard. With one, it has to raise the level, the hazard's danger or both, and lower neither. To make any other replacement, start one warning and cancel the other.
-- For a CANCEL that's dated ahead, the bulletin that decides a warning may be of any kind, even one that ended it. An earlier star decides in the counties that have nothing newer, so a star may always be repeated until there's a later one.
+- For a CANCEL that's dated ahead, the bulletin that decides a warning may be of any kind, even one that ended it. An earlier star decides in the counties that have nothing newer, so a star may be repeated until there's a later one.
 - A warning is in force from the arrival of its bulletin until just before its ending time. A bulletin that arrives after its own ending time is accepted, and still overrules older ones.
 - Expiry goes by the machine's clock. If that's set back, a warning whose end is ahead again returns to every screen, unless it has been forgotten.
 - A screen that reads slowly skips ahead to what's in force, so it may never see a warning that has already ended. One that holds up an update for a minute by not reading is disconnected.
@@ -51,6 +51,6 @@ None.
 - No screen sees a saved warning in a county that has been taken out of the file. It can still be canceled, and it shows again if the county is put back before it ends.
 - An on-air name is only repeated if it's written in exactly the same way, so `Adams` and `ADAMS` may both be listed.
 - In the station file, a line's first word is in capitals, and a comment's `#` is its very first character. A byte order mark is ignored. A channel may repeat a county, as SUBSCRIBE may.
-- A bulletin adds no pair where a star overrules it, or already says the same. One that's a repeat or is overruled in full needs no room at all, so it can get `OK` from a full store.
+- A bulletin adds no pair where a star overrules it, or already says the same. One that's a repeat or is overruled in full writes nothing, and gets `OK` once what it rests on has been saved. So it works on a full store, and doesn't notice if the data folder has since been removed.
 - A star is saved if it's the latest for its warning, even if it's `late` in every county that its reply names, since it rules in the others. So unlike a repeat, it may take longer with many screens.
 - What a bulletin ruled takes up room until 30 days after it was issued, and for as long as it's among the newest 100,000 pairs. A bulletin that would add pairs past its limit is refused whole. Pairs that CANCELs have added count toward both limits, so above 250,000 a START, EXTEND or UPGRADE only works if it adds none.
