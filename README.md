@@ -72,7 +72,7 @@ A request is one line of up to 64 KB. `PING` gets `PONG` at any time.
     CANCEL warning issued *
     UPGRADE warning stronger-warning issued until counties
 
-For each warning in each county, the bulletin with the latest `issued` time decides, whenever it arrives. So it's always safe to send one again, and a repeat takes no longer for there being screens. EXTEND gives the counties that it names a new ending time, and may add new ones. `until` has to be in the 30 days after `issued`, and `issued` at most a minute ahead of the broker's clock, with one exception below.
+For each warning in each county, the bulletin with the latest `issued` time decides, whenever it arrives. So it's always safe to send one again, and a repeat is as quick with screens as without. EXTEND gives the counties that it names a new ending time, and may add new ones. `until` has to be in the 30 days after `issued`, and `issued` at most a minute ahead of the broker's clock, with one exception below.
 
 An UPGRADE has to raise the level. With a station file, it has to raise the level, the hazard's danger or both, and lower neither.
 
@@ -97,7 +97,7 @@ The star has to stand alone, and only CANCEL takes it. Any other star among coun
     CANCEL tornado.warning.1 2028-01-09T21:00:00Z *
     OK changed=adams,boone
 
-Use a new number afterwards, since any bulletin for the old one is `late` until that time has passed.
+Use a new number afterwards, since that CANCEL makes every older bulletin for the old number `late`, including any that's dated now.
 
 ### Screens
 `SUBSCRIBE counties` gets `OK` and an update with all that's in force there, and then another update whenever that changes. A screen starts out empty on each connection. An update is any number of SHOW lines, then any number of DROP lines, and always a TICKER line last.
