@@ -1,6 +1,6 @@
 #!/usr/bin/env python3
-# Sends batches to the built broker and hangs up without reading, since only real sockets show what
-# the system keeps after a reset.
+# Hangs up on the built broker. Only real sockets show what the system keeps after a reset, and a
+# simulated client can't close just its sending side.
 import pathlib
 import random
 import signal
@@ -9,7 +9,7 @@ import struct
 import subprocess
 import time
 
-from harness import PORT, TOKENS, Broker, Client, Screen, from_now, login, run
+from harness import PORT, TOKENS, Broker, Client, Forecaster, Screen, from_now, login, run
 
 TIMES = f"{from_now(-60)[:19]}Z {from_now(7200)[:19]}Z"  # in whole seconds
 
@@ -86,8 +86,21 @@ def drawn_batches_do_the_same():
         expect_floods(*draw_batch(random.Random(seed)), send=[by_cat, by_reset][seed % 2], within=30)
 
 
+def a_bulletin_is_not_finished_by_closing_the_sending_side():
+    with Broker():
+        forecaster = Forecaster()
+        forecaster.expect(f"START ice.watch.1 {TIMES} clay,clayton", "OK changed=clay,clayton")
+        screen = Screen(["clay", "clayton"])
+
+        forecaster.send(f"CANCEL ice.watch.1 {from_now(0)} clay")
+        assert forecaster.finish_sending() == ""
+        assert Screen(["clay", "clayton"]).shown == screen.shown
+        assert screen.finish_sending() == ""
+
+
 run(
     a_batch_goes_on_air_though_its_sender_has_gone,
     a_batch_stops_at_a_line_that_ends_the_connection_or_is_cut_off,
     drawn_batches_do_the_same,
+    a_bulletin_is_not_finished_by_closing_the_sending_side,
 )

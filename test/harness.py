@@ -14,6 +14,11 @@ PROGRAM = os.environ["PROGRAM"]
 PORT = int(os.environ["PORT"])
 TOKENS = {"ann": secrets.token_hex(16), "bo": secrets.token_hex(16)}
 
+# The limits that README.md gives.
+MAX_LINE = 64 << 10
+MAX_PAIRS_WITHOUT_CANCELS = 250_000
+MAX_PAIRS = 260_000
+
 
 def run(*tests):
     for test in tests:
@@ -63,6 +68,14 @@ class Broker:
         self.process.kill()
         self.process.wait()
 
+    def kill_and_restart(self):
+        self.kill()
+        self.start()
+
+    def shut_down(self):
+        self.process.terminate()
+        assert self.process.wait(30) == 0
+
     def log(self):
         return (self.folder / "log").read_text()
 
@@ -106,6 +119,15 @@ class Forecaster(Client):
         super().__init__()
         self.expect(login().rstrip(), "OK")
 
+    def add_pairs(self, count):
+        """Starts wind watches, by the longest lines, and returns counties that cover them all."""
+        counties = [f"c{i:04}" for i in range(10_000)]
+        for number, done in enumerate(range(0, count, len(counties))):
+            area = ",".join(counties[: count - done])
+            line = f"START wind.watch.{number} {from_now(0)} {from_now(3600 + number)} {area}"
+            self.expect(line.ljust(MAX_LINE), f"OK changed={area}")
+        return counties
+
 
 class Screen(Client):
     """`shown` has the ending time for each county and warning, as of the last update that was read."""
@@ -128,3 +150,9 @@ class Screen(Client):
             else:
                 del self.shown[county, warning]
         raise AssertionError("the broker hung up")
+
+    def expect_no_update(self):
+        self.expect("PING", "PONG")
+
+    def expect_same_as(self, other):
+        assert (self.shown, self.ticker) == (other.shown, other.ticker)
