@@ -76,6 +76,15 @@ def a_cancel_has_extra_room_and_a_star_needs_none():
             forecaster.expect(line, reply)
 
 
+def a_bulletin_that_a_star_overrules_needs_no_room():
+    with Broker():
+        forecaster = Forecaster()
+        forecaster.expect(f"CANCEL hail.warning.1 {from_now(-300)} *", "OK unchanged=*")
+        forecaster.add_pairs(MAX_PAIRS_WITHOUT_CANCELS)
+        forecaster.expect(f"START hail.warning.1 {from_now(-600)} {from_now(7200)} clay", "OK late=clay")
+        forecaster.expect(f"START hail.warning.1 {from_now(-120)} {from_now(7200)} clay", "ERR full")
+
+
 def drawn_bulletins_are_refused_just_when_a_count_of_the_pairs_says_so():
     rng = random.Random(1)
     pairs = set()
@@ -122,5 +131,6 @@ run(
     pairs_that_have_ended_still_take_up_room,
     an_upgrade_that_does_not_fit_is_refused_whole,
     a_cancel_has_extra_room_and_a_star_needs_none,
+    a_bulletin_that_a_star_overrules_needs_no_room,
     drawn_bulletins_are_refused_just_when_a_count_of_the_pairs_says_so,
 )

@@ -33,8 +33,8 @@ def by_reset(batch):
     sender.close()
 
 
-def expect_floods(count, batch, send=by_cat, within=2):
-    """On a fresh broker, the batch puts just the first `count` floods on air, and the loss is logged."""
+def expect_floods(count, batch, send=by_cat, within=2, senders=("ann",)):
+    """On a fresh broker, the batch puts just the first `count` floods on air, and each sender is logged."""
     with Broker() as broker:
         # However busy this machine is, the sender has gone before its first reply.
         broker.process.send_signal(signal.SIGSTOP)
@@ -51,7 +51,8 @@ def expect_floods(count, batch, send=by_cat, within=2):
         assert floods_on_air() == expected, "the batch went on too far"
 
     log = broker.log()
-    assert log.count("replies to ann couldn't be delivered") == 1, log
+    for name in TOKENS:
+        assert log.count(f"replies to {name} couldn't be delivered") == senders.count(name), log
     assert not any(token in log for token in TOKENS.values())
 
 
@@ -64,6 +65,11 @@ def a_batch_stops_at_a_line_that_ends_the_connection_or_is_cut_off():
     expect_floods(4, login() + floods(1, 4) + "HELLO\n" + floods(5, 5))
     expect_floods(4, login() + floods(1, 4) + "LOGIN wrong\n" + floods(5, 5))
     expect_floods(4, login() + floods(1, 5).removesuffix("\n"))
+
+
+def lost_replies_are_logged_once_for_each_forecaster_in_a_batch():
+    batch = login("ann") + floods(1, 5) + login("bo") + floods(6, 10) + login("ann") + floods(11, 15)
+    expect_floods(15, batch, senders=("ann", "bo"))
 
 
 def draw_batch(rng):
@@ -86,6 +92,15 @@ def drawn_batches_do_the_same():
         expect_floods(*draw_batch(random.Random(seed)), send=[by_cat, by_reset][seed % 2], within=30)
 
 
+def a_forecaster_who_closes_only_the_sending_side_gets_every_reply():
+    with Broker() as broker:
+        forecaster = Forecaster()
+        forecaster.send(floods(1, 50))
+        assert forecaster.finish_sending() == "OK changed=adams\n" * 50
+
+    assert "couldn't be delivered" not in broker.log()
+
+
 def a_bulletin_is_not_finished_by_closing_the_sending_side():
     with Broker():
         forecaster = Forecaster()
@@ -101,6 +116,8 @@ def a_bulletin_is_not_finished_by_closing_the_sending_side():
 run(
     a_batch_goes_on_air_though_its_sender_has_gone,
     a_batch_stops_at_a_line_that_ends_the_connection_or_is_cut_off,
+    lost_replies_are_logged_once_for_each_forecaster_in_a_batch,
     drawn_batches_do_the_same,
+    a_forecaster_who_closes_only_the_sending_side_gets_every_reply,
     a_bulletin_is_not_finished_by_closing_the_sending_side,
 )
