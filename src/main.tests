@@ -1,66 +1,25 @@
 // These tests run the real main on a simulated network, disk and clock.
 import tasks
-import time
 import server/scenarios {
   checkpoint, close, count_writes_containing, kill, move_clock, power_loss, run_command,
   send_sigterm, set_disk_fault, start, stored_rows, wait, write_bytes, write_file,
 }
 import ./model { Cast, Listing, Model, Picture, Place, Sent, Time }
 import ./samples
+import ./scenes/helpers {
+  all_clear, at, clay_and_clayton, flood, lines_of, log_in, picture, publish, receive, send,
+  set_clock, ticker_of, ticker_on, time_until, token, warnings_in, with_broker, with_file,
+  with_station, without_file,
+}
 
 with scenarios
-
-const token = "0123456789abcdef0123456789abcdef"
-
-// Starts the broker, with its clock at noon and a forecaster logged in on the connection "ann".
-fn with_broker(scenario: fn()) {
-  settings: [Str; 3] = ["--listen", "127.0.0.1:8090", "FORECASTERS=ann:{token}"]
-  scenarios.run(main, settings: settings, () => {
-    move_clock(moment("12:00") - clock_now())
-    log_in("ann")
-    scenario()
-  })
-}
-
-fn at(clock: Str) -> Text { "2027-01-09T{clock}:00Z" }
-fn moment(clock: Str) -> Moment { time.parse(at(clock)) else panic("not a time") }
-fn clock_now() -> Moment { Moment.from_ms(checkpoint().at) }
-
-// Sends a line on the named connection, which stays open, and returns what arrives.
-fn send(connection: Str, line: Str) -> Text {
-  write_bytes(connection, "{line}\n", 5s).bytes().utf8_lossy().trim_end()
-}
-
-fn receive(connection: Str) -> List<Text> {
-  write_bytes(connection, "", 1s).bytes().utf8_lossy().lines().map(line => copy line)
-}
-
-fn log_in(connection: Str) { expect send(connection, "LOGIN {token}") == "OK" }
-
-fn publish(bulletin: Str) { expect send("ann", bulletin).starts_with("OK") }
-
-// Returns the ticker that a screen gets if it connects now.
-fn ticker_of(coverage: Str) -> Text {
-  reply = send("newcomer", "SUBSCRIBE {coverage}")
-  close("newcomer")
-  reply.cut_text("TICKER ").1 else panic("no ticker")
-}
-
-// The same for its warnings, as `picture` lists them.
-fn warnings_in(coverage: Str) -> List<Text> {
-  reply = send("newcomer", "SUBSCRIBE {coverage}")
-  close("newcomer")
-  picture(reply.lines().map(line => copy line))
-}
-
-const all_clear = "TICKER NO WARNINGS IN FORCE"
 
 test "each screen is sent only the changes in its own counties" {
   with_broker(() => {
     expect send("north", "SUBSCRIBE Adams,Boone") == "OK\n{all_clear}"
     expect send("south", "SUBSCRIBE clay") == "OK\n{all_clear}"
 
-    publish("START flood.watch.1 {at("11:00")} {at("15:00")} adams,boone,dane")
+    publish(flood("adams,boone,dane"))
     expect receive("north") == [
       "SHOW adams flood.watch.1 {at("15:00")}",
       "SHOW boone flood.watch.1 {at("15:00")}",
@@ -89,7 +48,7 @@ test "each screen is sent only the changes in its own counties" {
 
 test "a late or repeated bulletin sends a screen nothing" {
   with_broker(() => {
-    first = "START flood.watch.1 {at("11:00")} {at("15:00")} adams,boone"
+    first = flood("adams,boone")
     publish(first)
     publish("CANCEL flood.watch.1 {at("11:20")} adams")
     _ = send("screen", "SUBSCRIBE adams,boone")
@@ -106,7 +65,7 @@ test "a screen may stay silent or ping, and half a line doesn't hold up its upda
     expect send("screen", "PING\nSUBSCRIBE boone\nPING") == "PONG\nERR subscribed\nPONG"
 
     _ = write_bytes("screen", "PI", 1s)
-    publish("START flood.watch.1 {at("11:00")} {at("15:00")} adams")
+    publish(flood())
     expect receive("screen").size == 2
     expect send("screen", "NG") == "PONG"
     expect send("screen", "a".repeat(70_000)) == "ERR too_long"
@@ -124,7 +83,7 @@ test "a shutdown doesn't wait for screens" {
 
 test "a warning survives a power failure" {
   with_broker(() => {
-    publish("START flood.watch.1 {at("11:00")} {at("15:00")} adams,boone")
+    publish(flood("adams,boone"))
     power_loss()
     start([])
     expect ticker_of("adams,boone") == "FLOOD WATCH until Jan 9 15:00Z: ADAMS, BOONE"
@@ -141,7 +100,7 @@ test "a malformed bulletin leaves the connection open, and a line that isn't a c
 
 test "a blank line after a batch of bulletins doesn't lose their replies" {
   with_broker(() => {
-    batch = "START flood.watch.1 {at("11:00")} {at("15:00")} adams\n\n"
+    batch = "{flood()}\n\n"
     _ = write_bytes("ann", batch, 0s)
     wait(1s)
     expect receive("ann") == ["OK changed=adams", "ERR command"]
@@ -177,11 +136,9 @@ test "a line that's too long closes the connection" {
   })
 }
 
-const clay_and_clayton = "FLOOD WATCH until Jan 9 15:00Z: CLAY, CLAYTON"
-
 test "neither end of a line that's too long is carried out" {
   with_broker(() => {
-    publish("START flood.watch.1 {at("11:00")} {at("15:00")} clay,clayton")
+    publish(flood("clay,clayton"))
     cancel = "CANCEL flood.watch.1 {at("11:20")} clay"
     reply = write_bytes("ann", "{cancel.pad_end((64 << 10) + 1)}{cancel}\n", 1s)
     expect reply.bytes() == "ERR too_long\n" and reply.is_closed()
@@ -193,7 +150,7 @@ type Cut = hang_up | stall | shutdown
 
 test "a bulletin that's cut off changes nothing, even if what's left is a valid one" {
   with_broker(() => {
-    publish("START flood.watch.1 {at("11:00")} {at("15:00")} clay,clayton")
+    publish(flood("clay,clayton"))
     rows = stored_rows("rulings")
     cancel = "CANCEL flood.watch.1 {at("11:20")} clayton"
     part = each(cancel.trim_suffix("ton"), cancel, "{cancel}\r")
@@ -221,7 +178,7 @@ test "a bulletin that's cut off changes nothing, even if what's left is a valid 
 
 test "a bulletin that arrives in pieces is carried out once it's whole" {
   with_broker(() => {
-    start_line = "START flood.watch.1 {at("11:00")} {at("15:00")} clay,clayton"
+    start_line = flood("clay,clayton")
     expect write_bytes("ann", "{start_line}\nCANCEL flood.watch.1 {at("11:20")} clay", 1s).bytes()
       == "OK changed=clay,clayton\n"
     wait(20s)
@@ -248,16 +205,12 @@ data BatchPart { line: BatchLine, follows_bulletins: Bool }
 // test/hang_up.py draws longer ones.
 type Batch = List<BatchPart> where it.size <= 8
 
-fn flood(number: Int) -> Text {
-  "START flood.watch.{number} {at("11:00")} {at("15:00")} adams"
-}
-
 // Returns the batch's text, and the numbers of the floods that it should put on air.
 fn write_batch(lines: [BatchLine]) -> (Text, List<Int>) {
   var text = "", published = List<Int>(), is_logged_in = false, is_over = false
   for number, line in lines {
     text.add(match line {
-      :bulletin(has_crlf) => flood(number) + if has_crlf { "\r\n" } else { "\n" }
+      :bulletin(has_crlf) => flood(number: number) + if has_crlf { "\r\n" } else { "\n" }
       :ping => "PING\n"
       :malformed => "START flood.watch.1\n"
       :right_token => "LOGIN {token}\n"
@@ -297,7 +250,7 @@ test "a batch does the same whether its sender stays, or hangs up at any point" 
   with_broker(() => {
     since = checkpoint()
     set_disk_fault(:slow(100ms), optional: true)
-    _ = write_bytes("sender", text + if is_last_line_cut { flood(99) } else { "" }, 0s)
+    _ = write_bytes("sender", text + if is_last_line_cut { flood(number: 99) } else { "" }, 0s)
     if hangs_up_after is some(ticks) {
       wait(10ms * Int(ticks))
       close("sender")
@@ -319,9 +272,9 @@ test "a forecaster who stops reading is disconnected, once what it sent has been
     // Each of these stars gets a reply that names every county.
     set_disk_fault(:slow(1s))
     stars = "CANCEL fog.watch.1 {at("11:00")} *\n".repeat(4)
-    longest = "{flood(1).pad_end(64 << 10)}\r\n"
-    too_long = "{flood(2).pad_end((64 << 10) + 1)}\n"
-    _ = write_bytes("ann", "{stars}{longest}{each("", "{too_long}{flood(3)}\n")}", 0s)
+    longest = "{flood(number: 1).pad_end(64 << 10)}\r\n"
+    too_long = "{flood(number: 2).pad_end((64 << 10) + 1)}\n"
+    _ = write_bytes("ann", "{stars}{longest}{each("", "{too_long}{flood(number: 3)}\n")}", 0s)
     wait(2m)
     expect warnings_in("adams") == ["adams flood.watch.1 {at("15:00")}"]
     expect count_lost_replies(since) == 1 and write_bytes("ann", "", 1s).is_closed()
@@ -335,7 +288,7 @@ test "a warning is dropped when its time is up, and not before" {
     publish("EXTEND flood.watch.1 {at("11:10")} {at("12:02")} boone")
     _ = receive("screen")
 
-    wait(moment("12:01") - clock_now() - 1.1s)
+    wait(time_until(at("12:01")) - 1.1s)
     expect receive("screen") == []
     expect receive("screen")
       == ["DROP adams flood.watch.1 expired", "TICKER FLOOD WATCH until Jan 9 12:02Z: BOONE"]
@@ -355,7 +308,7 @@ test "a late extension doesn't revive a warning that a newer bulletin cut short"
 
 test "an upgrade whose stronger warning is already over still ends the weaker" {
   with_broker(() => {
-    publish("START flood.watch.1 {at("11:00")} {at("15:00")} adams")
+    publish(flood())
     _ = send("screen", "SUBSCRIBE adams")
     publish("UPGRADE flood.watch.1 flood.warning.1 {at("11:10")} {at("11:30")} adams")
     expect receive("screen") == ["DROP adams flood.watch.1 upgraded", all_clear]
@@ -364,7 +317,7 @@ test "an upgrade whose stronger warning is already over still ends the weaker" {
 
 test "old and new screens agree after the clock is set forward or back" {
   with_broker(() => {
-    publish("START flood.watch.1 {at("11:00")} {at("15:00")} adams")
+    publish(flood())
     _ = send("screen", "SUBSCRIBE adams")
     move_clock(4h)
     wait(1s)
@@ -380,7 +333,7 @@ test "old and new screens agree after the clock is set forward or back" {
 
 test "a start with the clock a year fast loses no warning, and no cancellation" {
   with_broker(() => {
-    first = "START flood.watch.1 {at("11:00")} {at("15:00")} adams,boone"
+    first = flood("adams,boone")
     publish(first)
     publish("CANCEL flood.watch.1 {at("11:20")} adams")
     power_loss()
@@ -397,23 +350,21 @@ test "a start with the clock a year fast loses no warning, and no cancellation" 
 
 test "a stranger can't publish" {
   with_broker(() => {
-    bulletin = "START flood.watch.1 {at("11:00")} {at("15:00")} adams"
-    reply = write_bytes("stranger", "{bulletin}\n", 1s)
+    reply = write_bytes("stranger", "{flood()}\n", 1s)
     expect reply.bytes() == "ERR login\n" and reply.is_closed()
 
-    guess = write_bytes("guesser", "LOGIN {token}0\nLOGIN {token}\n{bulletin}\n", 1s)
+    guess = write_bytes("guesser", "LOGIN {token}0\nLOGIN {token}\n{flood()}\n", 1s)
     expect guess.bytes() == "ERR token\n" and guess.is_closed()
 
     _ = send("screen", "SUBSCRIBE adams")
-    expect send("screen", bulletin) == "ERR subscribed"
+    expect send("screen", flood()) == "ERR subscribed"
     expect ticker_of("adams") == "NO WARNINGS IN FORCE"
   })
 }
 
 test "a wrong token ends a forecaster's connection, and a right one outlasts a stranger's guesses" {
   with_broker(() => {
-    bulletin = "START flood.watch.1 {at("11:00")} {at("15:00")} adams"
-    reply = write_bytes("ann", "LOGIN wrong\n{bulletin}\n", 5s)
+    reply = write_bytes("ann", "LOGIN wrong\n{flood()}\n", 5s)
     expect reply.bytes() == "ERR token\n" and reply.is_closed()
 
     for i in 0..40 {
@@ -421,7 +372,7 @@ test "a wrong token ends a forecaster's connection, and a right one outlasts a s
     }
 
     log_in("again")
-    expect send("again", bulletin) == "OK changed=adams"
+    expect send("again", flood()) == "OK changed=adams"
   })
 }
 
@@ -448,8 +399,7 @@ test "a token reaches no reply, log or file, and a near miss is refused like any
 
     // A save that fails is logged, with the forecaster's name.
     log_in("again")
-    bulletin = "START flood.watch.1 {at("11:00")} {at("15:00")} adams"
-    expect send("again", bulletin) == "OK changed=adams"
+    expect send("again", flood()) == "OK changed=adams"
     set_disk_fault(:full)
     expect send("again", "CANCEL flood.watch.1 {at("11:20")} adams") == "ERR full"
     expect since.was_logged("can't save a bulletin from")
@@ -471,13 +421,13 @@ test "a stranger may ping, and is dropped after a minute of silence" {
 test "a forecaster may stay silent between bulletins" {
   with_broker(() => {
     wait(5m)
-    publish("START flood.watch.1 {at("11:00")} {at("15:00")} adams")
+    publish(flood())
   })
 }
 
 test "the reply says what a bulletin did in each county" {
   with_broker(() => {
-    first = "START flood.watch.1 {at("11:00")} {at("15:00")} boone,adams"
+    first = flood("boone,adams")
     expect send("ann", first) == "OK changed=adams,boone"
     expect send("ann", first) == "OK unchanged=adams,boone"
     expect send("ann", "CANCEL flood.watch.2 {at("11:20")} adams") == "OK unchanged=adams"
@@ -495,8 +445,7 @@ test "the reply says what a bulletin did in each county" {
 }
 
 test "a late upgrade that puts the stronger warning on air is both changed and late" {
-  with_broker(() => {
-    move_clock(9h)
+  with_broker(clock: "21:00", () => {
     upgrade = "UPGRADE flood.warning.8 flood.emergency.8 {at("20:58")} {at("21:30")} adams,boone"
     expect send("ann", "START flood.warning.8 {at("20:50")} {at("23:00")} adams,boone")
       == "OK changed=adams,boone"
@@ -508,8 +457,7 @@ test "a late upgrade that puts the stronger warning on air is both changed and l
 }
 
 test "a late upgrade that leaves a county with nothing is both changed and late" {
-  with_broker(() => {
-    move_clock(9h)
+  with_broker(clock: "21:00", () => {
     _ = send("screen", "SUBSCRIBE adams")
     expect send("ann", "START tornado.watch.9 {at("20:50")} {at("23:00")} adams")
       == "OK changed=adams"
@@ -650,8 +598,7 @@ test "nobody hears of a bulletin until it's on disk" {
   with_broker(() => {
     _ = send("screen", "SUBSCRIBE adams")
     set_disk_fault(:slow(4s))
-    bulletin = "START flood.watch.1 {at("11:00")} {at("15:00")} adams"
-    expect write_bytes("ann", "{bulletin}\n", 1s).bytes().is_empty()
+    expect write_bytes("ann", "{flood()}\n", 1s).bytes().is_empty()
     expect receive("screen") == [] and ticker_of("adams") == "NO WARNINGS IN FORCE"
 
     wait(10s)
@@ -664,8 +611,8 @@ test "a repeat isn't confirmed before the bulletin that it repeats is on disk" {
   with_broker(() => {
     log_in("bo")
     set_disk_fault(:slow(4s))
-    expect write_bytes("ann", "{flood(1)}\n", 1s).bytes().is_empty()
-    expect write_bytes("bo", "{flood(1)}\n", 1s).bytes().is_empty()
+    expect write_bytes("ann", "{flood()}\n", 1s).bytes().is_empty()
+    expect write_bytes("bo", "{flood()}\n", 1s).bytes().is_empty()
     expect write_bytes("bo", "", 10s).bytes() == "OK unchanged=adams\n"
     power_loss()
     set_disk_fault(:ok)
@@ -677,13 +624,13 @@ test "a repeat isn't confirmed before the bulletin that it repeats is on disk" {
 test "a confirmed repeat survives a power failure, though the first try was never synced" {
   with_broker(() => {
     set_disk_fault(each(:slow(4s), :error))
-    expect not write_bytes("ann", "{flood(1)}\n", 1s).bytes().starts_with("OK")
+    expect not write_bytes("ann", "{flood()}\n", 1s).bytes().starts_with("OK")
     kill()
     set_disk_fault(:ok)
     start([])
 
     log_in("bo")
-    expect send("bo", flood(1)).starts_with("OK")
+    expect send("bo", flood()).starts_with("OK")
     power_loss()
     start([])
     expect warnings_in("adams") == ["adams flood.watch.1 {at("15:00")}"]
@@ -694,16 +641,16 @@ test "if a bulletin can't be saved, a repeat that was waiting behind it isn't co
   with_broker(() => {
     for i in 0..2 { log_in("client-{i}") }
     set_disk_fault(each(:full, :error))
-    replies = simulate(only: [], () => tasks.map_index(2, i => send("client-{i}", flood(1))))
+    replies = simulate(only: [], () => tasks.map_index(2, i => send("client-{i}", flood())))
     expect replies.all(reply => not reply.starts_with("OK"))
-    expect not send("ann", flood(1)).starts_with("OK")
+    expect not send("ann", flood()).starts_with("OK")
   })
 }
 
 test "a saved bulletin's reply doesn't wait for the bulletins behind it" {
   with_broker(() => {
     set_disk_fault(:slow(2s))
-    batch = List.filled_by(10, i => "START flood.watch.{i} {at("11:00")} {at("15:00")} adams\n")
+    batch = List.filled_by(10, i => "{flood(number: i)}\n")
     expect write_bytes("ann", batch.join(""), 3s).bytes() == "OK changed=adams\n"
   })
 }
@@ -725,7 +672,7 @@ test "a bulletin that can't be saved is shown to nobody, and warnings still expi
 
 test "an upgrade that finds the disk full leaves the weaker warning, even after a crash" {
   with_broker(() => {
-    publish("START flood.watch.1 {at("11:00")} {at("15:00")} clay,clayton")
+    publish(flood("clay,clayton"))
     _ = send("screen", "SUBSCRIBE clay,clayton")
     set_disk_fault(:full)
     upgrade = "UPGRADE flood.watch.1 flood.warning.1 {at("11:30")} {at("16:00")} clay,clayton"
@@ -744,13 +691,13 @@ test "an upgrade that finds the disk full leaves the weaker warning, even after 
 test "a bulletin that may have been saved gets down, and not a refusal" {
   with_broker(() => {
     set_disk_fault(:error)
-    expect send("ann", "START flood.watch.1 {at("11:00")} {at("15:00")} adams") == "ERR down"
+    expect send("ann", flood()) == "ERR down"
   })
 }
 
 test "whatever fails, an upgrade happens whole or not at all, and a confirmed one is kept" {
   with_broker(() => {
-    publish("START flood.watch.1 {at("11:00")} {at("15:00")} adams,boone")
+    publish(flood("adams,boone"))
     upgrade = "UPGRADE flood.watch.1 flood.warning.1 {at("11:30")} {at("16:00")} adams,boone"
     reply = simulate(() => send("ann", upgrade))
 
@@ -784,15 +731,13 @@ test "a cancellation is remembered after a restart" {
     power_loss()
     start([])
     log_in("bo")
-    expect send("bo", "START flood.watch.1 {at("11:00")} {at("15:00")} adams") == "OK late=adams"
+    expect send("bo", flood()) == "OK late=adams"
   })
 }
 
 test "after a restart, a star still keeps a late bulletin out of a county that it never reached" {
   with_broker(() => {
-    if each(true, false) {
-      publish("START flood.watch.1 {at("11:00")} {at("15:00")} adams")
-    }
+    if each(true, false) { publish(flood()) }
 
     publish("CANCEL flood.watch.1 {at("11:20")} *")
     power_loss()
@@ -817,7 +762,7 @@ test "a star doesn't report where a warning is over, and setting the clock back 
 
 test "whatever fails, a star takes effect in every county or in none, and a confirmed one is kept" {
   with_broker(() => {
-    publish("START flood.watch.1 {at("11:00")} {at("15:00")} adams,boone")
+    publish(flood("adams,boone"))
     reply = simulate(() => send("ann", "CANCEL flood.watch.1 {at("11:20")} *"))
     wait(1m)
     power_loss()
@@ -846,7 +791,7 @@ test "whatever fails, a star takes effect in every county or in none, and a conf
 
 test "when a star races an older extension, the warning ends everywhere and the replies agree" {
   with_broker(() => {
-    publish("START flood.watch.1 {at("11:00")} {at("15:00")} adams")
+    publish(flood())
     requests: List<Text> = [
       "CANCEL flood.watch.1 {at("11:20")} *",
       "EXTEND flood.watch.1 {at("11:10")} {at("15:00")} boone",
@@ -859,23 +804,9 @@ test "when a star races an older extension, the warning ends everywhere and the 
   })
 }
 
-// Returns the warnings that a screen shows once it has read these lines, in alphabetical order.
-fn picture(lines: [Text]) -> List<Text> {
-  var shown = Map<Text, Text>()
-  for line in lines {
-    match line.words().list() {
-      ["SHOW", county, id, until] => shown["{county} {id}"] = until
-      ["DROP", county, id, _] => { expect shown.swap_remove("{county} {id}") is not none }
-      else => { expect line == "OK" or line.starts_with("TICKER ") }
-    }
-  }
-
-  shown.map((key, until) => "{key} {until}").sorted()
-}
-
 test "whatever fails, a screen that's still connected ends up the same as a new one" {
   with_broker(() => {
-    publish("START flood.watch.1 {at("11:00")} {at("15:00")} adams,boone")
+    publish(flood("adams,boone"))
     first = send("old", "SUBSCRIBE adams,boone")
     log_in("bo")
     simulate(() => {
@@ -886,8 +817,8 @@ test "whatever fails, a screen that's still connected ends up the same as a new 
     wait(1m)
     rest = write_bytes("old", "", 1s)
     if rest.is_closed() { return }
-    heard = "{first}\n{rest.bytes().utf8_lossy()}".lines().map(line => copy line)
-    fresh = send("new", "SUBSCRIBE adams,boone").lines().map(line => copy line)
+    heard = lines_of("{first}\n{rest.bytes().utf8_lossy()}")
+    fresh = lines_of(send("new", "SUBSCRIBE adams,boone"))
     expect picture(heard) == picture(fresh) and heard.last() == fresh.last()
   })
 }
@@ -896,7 +827,7 @@ test "forecasters publish while screens connect, and every screen ends up the sa
   with_broker(() => {
     requests: List<Text> = [
       "SUBSCRIBE adams,boone,clay",
-      "START flood.watch.1 {at("11:00")} {at("15:00")} adams,boone,clay",
+      flood("adams,boone,clay"),
       "EXTEND flood.watch.1 {at("11:10")} {at("16:00")} adams,boone,clay",
       "SUBSCRIBE adams,boone,clay",
       "CANCEL flood.watch.1 {at("11:20")} adams",
@@ -907,7 +838,7 @@ test "forecasters publish while screens connect, and every screen ends up the sa
     replies = simulate(only: [], () => tasks.map_index(7, i => send("client-{i}", requests[i])))
 
     for i in [0, 3, 6] {
-      expect picture(replies[i].lines().map(line => copy line) + receive("client-{i}"))
+      expect picture(lines_of(replies[i]) + receive("client-{i}"))
         == ["boone flood.warning.1 {at("17:00")}", "clay flood.watch.1 {at("16:00")}"]
     }
   })
@@ -916,8 +847,7 @@ test "forecasters publish while screens connect, and every screen ends up the sa
 test "when forecasters send the same bulletin at once, just one is told that it changed anything" {
   with_broker(() => {
     for i in 0..3 { log_in("client-{i}") }
-    bulletin = "START flood.watch.1 {at("11:00")} {at("15:00")} adams"
-    replies = simulate(only: [], () => tasks.map_index(3, i => send("client-{i}", bulletin)))
+    replies = simulate(only: [], () => tasks.map_index(3, i => send("client-{i}", flood())))
     expect replies.sorted() == ["OK changed=adams", "OK unchanged=adams", "OK unchanged=adams"]
   })
 }
@@ -941,18 +871,15 @@ test "a screen that leaves an update unread for a minute is disconnected, and no
   with_broker(() => {
     counties = List.filled_by(3_000, i => "county_{i}").join(",")
     _ = send("stuck", "SUBSCRIBE {counties}")
-    publish("START flood.watch.1 {at("11:00")} {at("15:00")} {counties}")
+    publish(flood(counties))
     wait(61s)
     expect write_bytes("stuck", "", 1s).is_closed()
   })
 }
 
-const without_file: List<Text> = ["--listen", "127.0.0.1:8090"]
-const with_file: List<Text> = without_file + ["--station", "station.txt"]
-
 test "a bad station file stops the broker before it touches its data, and it says why" {
   with_broker(() => {
-    publish("START flood.watch.1 {at("11:00")} {at("15:00")} adams")
+    publish(flood())
     power_loss()
     write_file("no_county.txt", "HAZARD flood\n")
     write_file("eleven.txt", "{samples.file}\nCHANNEL south UTC clay\n")
@@ -970,22 +897,6 @@ test "a bad station file stops the broker before it touches its data, and it say
     write_file("station.txt", samples.file)
     start(with_file)
     expect ticker_of("adams") == "FLOOD WATCH until Jan 9 15:00Z: ADAMS"
-  })
-}
-
-// The same as `with_broker`, with the sample station file and the clock at 21:00.
-fn with_station(scenario: fn()) {
-  settings: [Str; 5] = [
-    "--listen",
-    "127.0.0.1:8090",
-    "--station",
-    "station.txt",
-    "FORECASTERS=ann:{token}",
-  ]
-  scenarios.run(main, settings: settings, files: [("station.txt", samples.file)], () => {
-    move_clock(moment("21:00") - clock_now())
-    log_in("ann")
-    scenario()
   })
 }
 
@@ -1020,13 +931,6 @@ const tornado_group = "TORNADO WARNING until Jan 9 3:30 PM CST: BOONE"
 
 fn storm_upgrade() -> Text {
   "UPGRADE severe_thunderstorm.warning.4 tornado.warning.2 {at("20:40")} {at("21:30")} boone"
-}
-
-// Returns the ticker that a channel's screen gets if it connects now.
-fn ticker_on(channel: Str) -> Text {
-  reply = send("newcomer", "CHANNEL {channel}")
-  close("newcomer")
-  reply.cut_text("TICKER ").1 else panic("no ticker")
 }
 
 test "channels follow a storm, and a warning outlives its hazard's place in the file" {
@@ -1092,7 +996,7 @@ test "channels follow a storm, and a warning outlives its hazard's place in the 
 
 test "on the night that the clocks go back, each ending time has its own offset" {
   with_station(() => {
-    move_clock((time.parse("2027-11-07T04:00:00Z") else panic("not a time")) - clock_now())
+    set_clock("2027-11-07T04:00:00Z")
     for (county, end) in [("st_louis", "05:00:30"), ("adams", "06:30:00"), ("boone", "07:30:00")] {
       publish("START flood.warning.1 2027-11-07T04:00:00Z 2027-11-07T{end}Z {county}")
     }
@@ -1107,8 +1011,7 @@ test "on the night that the clocks go back, each ending time has its own offset"
 }
 
 test "without a station file, any name will do, danger doesn't count, and there are no channels" {
-  with_broker(() => {
-    move_clock(9h)
+  with_broker(clock: "21:00", () => {
     expect send("ann", storm_upgrade()) == "ERR weaker"
     expect send("ann", "START tornado.warning.3 {at("20:50")} {at("22:00")} booone")
       == "OK changed=booone"
@@ -1220,15 +1123,11 @@ fn screens_of(plain: Model) -> List<(Text, List<Place>)> {
   screens
 }
 
-fn set_clock(to: Time) {
-  move_clock((time.parse(model.text_of(to)) else panic("not a time")) - clock_now())
-}
-
 fn subscribe(connection: Str, coverage: [Place], plain: Model) {
   is_channel = connection == "local"
   counties = coverage.map(place => place.name).join(",")
   reply = send(connection, if is_channel { "CHANNEL local" } else { "SUBSCRIBE {counties}" })
-  lines = reply.lines().map(line => copy line)
+  lines = lines_of(reply)
   expect lines.first() == "OK"
   plain.expect_update(coverage, Picture(), lines[1..], is_channel)
 }
@@ -1249,7 +1148,7 @@ test "the running broker matches the model, and wakes a screen just when its boa
 ) {
   with_broker(() => {
     var plain = Model(cast)
-    set_clock(plain.now)
+    set_clock(model.text_of(plain.now))
     for (name, coverage) in screens_of(plain) { subscribe(name, coverage, plain) }
 
     for step in steps {
@@ -1258,7 +1157,7 @@ test "the running broker matches the model, and wakes a screen just when its boa
         :send(sent) => { expect send("ann", sent.line(cast)) == plain.publish(sent) }
         :set_clock(to) => {
           plain.now = to
-          set_clock(to)
+          set_clock(model.text_of(to))
           wait(1s)
         }
         :cut_power => {
@@ -1283,7 +1182,7 @@ test "the running broker matches the model, and wakes a screen just when its boa
           move_clock(24h * error)
           if at_start { start([]) }
           wait(1h, jumps: 4)
-          set_clock(plain.now)
+          set_clock(model.text_of(plain.now))
           reconnect(plain)
         }
       }
@@ -1318,7 +1217,7 @@ test "a bulletin is written to the store exactly when it rules something new" (
 ) {
   with_broker(() => {
     var plain = Model(cast)
-    set_clock(plain.now)
+    set_clock(model.text_of(plain.now))
     for sent in bulletins + bulletins {
       before = copy plain
       writes = count_writes_containing("")

@@ -1,7 +1,9 @@
-// The station file that the tests share. It has ten lines.
+// Values that the tests share.
+import time
 import ./station { Station }
 import ./station_file
 
+// A station file, which has ten lines.
 pub const file = """
   # Most dangerous first
   HAZARD tornado
@@ -18,3 +20,5 @@ pub const file = """
 pub fn station(text: Str = file) -> Station {
   station_file.parse(text) catch _ { panic("not a station file") }
 }
+
+pub fn moment(text: Str) -> Moment { time.parse(text) else panic("not a time") }

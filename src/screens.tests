@@ -1,5 +1,4 @@
 // Compares the rules with the model in model.tests, with a screen that reads only now and then.
-import time
 import ./model { Cast, Listing, Model, Picture, Place, Sent, Time }
 import ./protocol
 import ./receipts
@@ -12,7 +11,7 @@ type Step = send(Sent) | set_clock(Time) | let_screen_read
 const coverage: List<Place> = [:adams, :clay, :st_louis]
 
 fn new_screen() -> Screen { Screen(["adams", "clay", "st_louis"]) }
-fn moment(at: Time) -> Moment { time.parse(model.text_of(at)) else panic("not a time") }
+fn clock_of(plain: Model) -> Moment { samples.moment(model.text_of(plain.now)) }
 
 fn reply_to(line: Str, edit state: State, now: Moment, file: Station? = none) -> Text {
   request = protocol.parse(line, file) catch reason { return reason.reply() }
@@ -32,7 +31,7 @@ test "replies, an old screen and a new one all match the model" (cast: Cast, ste
   var state = State(), plain = Model(cast)
   var old_screen = new_screen(), old_picture = Picture()
   for step in steps + [Step.let_screen_read] {
-    now = moment(plain.now)
+    now = clock_of(plain)
     match step {
       :send(sent) => {
         expect reply_to(sent.line(cast), edit state, now) == plain.publish(sent)
@@ -49,7 +48,7 @@ test "replies, an old screen and a new one all match the model" (cast: Cast, ste
     }
 
     var newcomer = new_screen()
-    plain.expect_update(coverage, Picture(), read_update(edit newcomer, state, moment(plain.now)))
+    plain.expect_update(coverage, Picture(), read_update(edit newcomer, state, clock_of(plain)))
   }
 }
 
@@ -58,7 +57,7 @@ test "as the file is edited, replies, a channel and a subscriber all match the m
   editions: List<(Listing, List<Sent>)>,
 ) {
   var state = State(), plain = Model(cast)
-  now = moment(plain.now)
+  now = clock_of(plain)
   for (listing, bulletins) in editions {
     plain.file = listing
     file = samples.station(listing.text())

@@ -1,13 +1,13 @@
 import tzdata
 import ./model { Alert, Listing, Picture, Place, Time }
-import ./samples
+import ./samples { moment }
 
 // Each row is a county, a warning and its ending time on January 9.
 fn board_of(rows: [(Str, Str, Str)]) -> Board {
   var board = Board()
   for (county, id, clock) in rows {
     warning = names.parse_warning(id) else panic("not a warning")
-    board[(county, warning)] = time.parse("2027-01-09T{clock}Z") else panic("not a time")
+    board[(county, warning)] = moment("2027-01-09T{clock}Z")
   }
 
   board
@@ -57,7 +57,7 @@ fn board_and_picture(rows: [(Place, Alert, Time)]) -> (Board, Picture) {
   var board = Board(), picture = Picture()
   for (place, alert, until) in rows {
     warning = names.parse_warning(alert.id()) else panic("not a warning")
-    board[(place.name, warning)] = time.parse(model.text_of(until)) else panic("not a time")
+    board[(place.name, warning)] = moment(model.text_of(until))
     picture[(place, alert)] = until
   }
 
@@ -78,8 +78,7 @@ test "a channel's ticker matches the model's" (rows: List<(Place, Alert, Time)>,
 test "an ending time has its own month and day" {
   months = "Jan Feb Mar Apr May Jun Jul Aug Sep Oct Nov Dec".words().list()
   (month, day) = (each(1..=12), each(1, 10, 29))
-  until = time.parse("2028-{month.zero_pad(2)}-{day.zero_pad(2)}T23:59:59.999999Z")
-    else panic("not a time")
+  until = moment("2028-{month.zero_pad(2)}-{day.zero_pad(2)}T23:59:59.999999Z")
   expect short_time(until) == "{months[month - 1]} {day} 23:59:59.999999Z"
 }
 
@@ -137,6 +136,6 @@ test "a local time has its own date and offset, and only the digits that it need
     ("UTC", "2027-01-09T09:05:00.000001Z", "Jan 9 9:05:00.000001 AM UTC"),
   ]
   (name, utc, shown) = cases[each(0..cases.size)]
-  until = time.parse(utc) else panic("not a time")
+  until = moment(utc)
   expect local_time(until, tzdata.load(name) else panic("not a zone")) == shown
 }
