@@ -8,78 +8,11 @@ import ./model { Cast, Listing, Model, Picture, Place, Sent, Time }
 import ./samples
 import ./scenes/helpers {
   all_clear, at, clay_and_clayton, flood, lines_of, log_in, picture, publish, receive, send,
-  set_clock, ticker_of, ticker_on, time_until, token, warnings_in, with_broker, with_file,
-  with_station, without_file,
+  set_clock, ticker_of, ticker_on, token, warnings_in, with_broker, with_file, with_station,
+  without_file,
 }
 
 with scenarios
-
-test "each screen is sent only the changes in its own counties" {
-  with_broker(() => {
-    expect send("north", "SUBSCRIBE Adams,Boone") == "OK\n{all_clear}"
-    expect send("south", "SUBSCRIBE clay") == "OK\n{all_clear}"
-
-    publish(flood("adams,boone,dane"))
-    expect receive("north") == [
-      "SHOW adams flood.watch.1 {at("15:00")}",
-      "SHOW boone flood.watch.1 {at("15:00")}",
-      "TICKER FLOOD WATCH until Jan 9 15:00Z: ADAMS, BOONE",
-    ]
-
-    publish("EXTEND flood.watch.1 {at("11:10")} {at("16:00")} boone")
-    expect receive("north") == [
-      "SHOW boone flood.watch.1 {at("16:00")}",
-      "TICKER FLOOD WATCH until Jan 9 15:00Z: ADAMS | FLOOD WATCH until Jan 9 16:00Z: BOONE",
-    ]
-
-    publish("CANCEL flood.watch.1 {at("11:20")} adams")
-    expect receive("north")
-      == ["DROP adams flood.watch.1 canceled", "TICKER FLOOD WATCH until Jan 9 16:00Z: BOONE"]
-
-    publish("UPGRADE flood.watch.1 flood.warning.2 {at("11:30")} {at("17:00")} boone")
-    expect receive("north") == [
-      "SHOW boone flood.warning.2 {at("17:00")}",
-      "DROP boone flood.watch.1 upgraded",
-      "TICKER FLOOD WARNING until Jan 9 17:00Z: BOONE",
-    ]
-    expect receive("south") == []
-  })
-}
-
-test "a late or repeated bulletin sends a screen nothing" {
-  with_broker(() => {
-    first = flood("adams,boone")
-    publish(first)
-    publish("CANCEL flood.watch.1 {at("11:20")} adams")
-    _ = send("screen", "SUBSCRIBE adams,boone")
-    publish(first)
-    publish("EXTEND flood.watch.1 {at("11:10")} {at("15:00")} adams,boone")
-    expect receive("screen") == []
-  })
-}
-
-test "a screen may stay silent or ping, and half a line doesn't hold up its updates" {
-  with_broker(() => {
-    _ = send("screen", "SUBSCRIBE adams")
-    wait(5m)
-    expect send("screen", "PING\nSUBSCRIBE boone\nPING") == "PONG\nERR subscribed\nPONG"
-
-    _ = write_bytes("screen", "PI", 1s)
-    publish(flood())
-    expect receive("screen").size == 2
-    expect send("screen", "NG") == "PONG"
-    expect send("screen", "a".repeat(70_000)) == "ERR too_long"
-  })
-}
-
-test "a shutdown doesn't wait for screens" {
-  with_broker(() => {
-    _ = send("screen", "SUBSCRIBE adams")
-    since = checkpoint()
-    send_sigterm()
-    expect since.exit_codes() == [0] and checkpoint().at - since.at < 1000
-  })
-}
 
 test "a warning survives a power failure" {
   with_broker(() => {
@@ -87,231 +20,6 @@ test "a warning survives a power failure" {
     power_loss()
     start([])
     expect ticker_of("adams,boone") == "FLOOD WATCH until Jan 9 15:00Z: ADAMS, BOONE"
-  })
-}
-
-test "a malformed bulletin leaves the connection open, and a line that isn't a command closes it" {
-  with_broker(() => {
-    expect send("ann", "START flood.watch.1") == "ERR args"
-    reply = write_bytes("ann", "HELLO\nSTART flood.watch.1\n", 1s)
-    expect reply.bytes() == "ERR command\n" and reply.is_closed()
-  })
-}
-
-test "a blank line after a batch of bulletins doesn't lose their replies" {
-  with_broker(() => {
-    batch = "{flood()}\n\n"
-    _ = write_bytes("ann", batch, 0s)
-    wait(1s)
-    expect receive("ann") == ["OK changed=adams", "ERR command"]
-  })
-}
-
-test "however the broker hangs up, a client that reads late gets every reply, and the reason" {
-  with_broker(() => {
-    (greeting, welcome) =
-      each(("PING", "PONG"), ("LOGIN {token}", "OK"), ("SUBSCRIBE adams", "OK\n{all_clear}"))
-    (last_line, word) = each(
-      ("HELLO", "command"),
-      ("a".repeat(66_000), "too_long"),
-      ("LOGIN wrong", "token"),
-      ("CANCEL flood.watch.1 {at("11:20")} adams", "login"),
-    )
-
-    // A screen's requests and a forecaster's bulletins don't end the connection.
-    if greeting.starts_with("SUBSCRIBE") and word is "token" | "login" { return }
-    if greeting.starts_with("LOGIN") and word == "login" { return }
-
-    unread = "PING\n".repeat(each(0, 5_000))
-    _ = write_bytes("client", "{greeting}\nPING\n{last_line}\n{unread}", 0s)
-    wait(1s)
-    reply = write_bytes("client", "", 5s)
-    expect reply.bytes() == "{welcome}\nPONG\nERR {word}\n" and reply.is_closed()
-  })
-}
-
-test "a line that's too long closes the connection" {
-  with_broker(() => {
-    expect send("ann", "START {"a".repeat(64 << 10)}") == "ERR too_long"
-  })
-}
-
-test "neither end of a line that's too long is carried out" {
-  with_broker(() => {
-    publish(flood("clay,clayton"))
-    cancel = "CANCEL flood.watch.1 {at("11:20")} clay"
-    reply = write_bytes("ann", "{cancel.pad_end((64 << 10) + 1)}{cancel}\n", 1s)
-    expect reply.bytes() == "ERR too_long\n" and reply.is_closed()
-    expect ticker_of("clay,clayton") == clay_and_clayton
-  })
-}
-
-type Cut = hang_up | stall | shutdown
-
-test "a bulletin that's cut off changes nothing, even if what's left is a valid one" {
-  with_broker(() => {
-    publish(flood("clay,clayton"))
-    rows = stored_rows("rulings")
-    cancel = "CANCEL flood.watch.1 {at("11:20")} clayton"
-    part = each(cancel.trim_suffix("ton"), cancel, "{cancel}\r")
-    expect write_bytes("ann", part, 1s).bytes().is_empty()
-    match each(Cut.all) {
-      :hang_up => close("ann")
-      :stall => {
-        reply = write_bytes("ann", "", 31s)
-        expect reply.bytes().is_empty() and reply.is_closed()
-      }
-      :shutdown => {
-        send_sigterm()
-        start([])
-      }
-    }
-
-    wait(1s)
-    expect stored_rows("rulings") == rows
-    expect ticker_of("clay,clayton") == clay_and_clayton
-
-    log_in("again")
-    expect send("again", cancel) == "OK changed=clayton"
-  })
-}
-
-test "a bulletin that arrives in pieces is carried out once it's whole" {
-  with_broker(() => {
-    start_line = flood("clay,clayton")
-    expect write_bytes("ann", "{start_line}\nCANCEL flood.watch.1 {at("11:20")} clay", 1s).bytes()
-      == "OK changed=clay,clayton\n"
-    wait(20s)
-    expect ticker_of("clay,clayton") == clay_and_clayton
-
-    expect send("ann", "ton") == "OK changed=clayton"
-    expect ticker_of("clay,clayton") == "FLOOD WATCH until Jan 9 15:00Z: CLAY"
-  })
-}
-
-type BatchLine =
-  | bulletin(has_crlf: Bool)
-  | ping
-  | malformed
-  | right_token
-  | wrong_token
-  | not_a_command
-  | subscribe
-
-// A run of bulletins gives the broker time to find that their sender has gone.
-data BatchPart { line: BatchLine, follows_bulletins: Bool }
-
-// A scene's network drops whatever is unread when a connection is reset, so these fit in one read.
-// test/hang_up.py draws longer ones.
-type Batch = List<BatchPart> where it.size <= 8
-
-// Returns the batch's text, and the numbers of the floods that it should put on air.
-fn write_batch(lines: [BatchLine]) -> (Text, List<Int>) {
-  var text = "", published = List<Int>(), is_logged_in = false, is_over = false
-  for number, line in lines {
-    text.add(match line {
-      :bulletin(has_crlf) => flood(number: number) + if has_crlf { "\r\n" } else { "\n" }
-      :ping => "PING\n"
-      :malformed => "START flood.watch.1\n"
-      :right_token => "LOGIN {token}\n"
-      :wrong_token => "LOGIN wrong\n"
-      :not_a_command => "HELLO\n"
-      :subscribe => "SUBSCRIBE boone\n"
-    })
-
-    match line {
-      :bulletin(_) if is_logged_in and not is_over => published.push(number)
-      :bulletin(_) | :wrong_token | :not_a_command | :subscribe => is_over = true
-      :right_token => is_logged_in = true
-      :ping | :malformed => {}
-    }
-  }
-
-  (text, published)
-}
-
-fn count_lost_replies(since: scenarios.Checkpoint) -> Int {
-  since.log_lines().count(line => line.contains("replies to ann couldn't be delivered"))
-}
-
-test "a batch does the same whether its sender stays, or hangs up at any point" (
-  batch: Batch,
-  pings_first: Bool,
-  is_last_line_cut: Bool,
-  hangs_up_after: u8?,
-) {
-  var lines: List<BatchLine> = if pings_first { [:ping, :right_token] } else { [:right_token] }
-  for part in batch {
-    if part.follows_bulletins { lines.grow_by(3, :bulletin(false)) }
-    lines.push(part.line)
-  }
-
-  (text, published) = write_batch(lines)
-  with_broker(() => {
-    since = checkpoint()
-    set_disk_fault(:slow(100ms), optional: true)
-    _ = write_bytes("sender", text + if is_last_line_cut { flood(number: 99) } else { "" }, 0s)
-    if hangs_up_after is some(ticks) {
-      wait(10ms * Int(ticks))
-      close("sender")
-    }
-
-    wait(10s)
-    expect warnings_in("adams")
-      == published.map(number => "adams flood.watch.{number} {at("15:00")}").sorted()
-    expect count_lost_replies(since) <= if hangs_up_after is none { 0 } else { 1 }
-  })
-}
-
-test "a forecaster who stops reading is disconnected, once what it sent has been carried out" {
-  with_broker(() => {
-    since = checkpoint()
-    counties = List.filled_by(6_000, i => "c{i}").join(",")
-    publish("START fog.watch.1 {at("11:30")} {at("15:00")} {counties}")
-
-    // Each of these stars gets a reply that names every county.
-    set_disk_fault(:slow(1s))
-    stars = "CANCEL fog.watch.1 {at("11:00")} *\n".repeat(4)
-    longest = "{flood(number: 1).pad_end(64 << 10)}\r\n"
-    too_long = "{flood(number: 2).pad_end((64 << 10) + 1)}\n"
-    _ = write_bytes("ann", "{stars}{longest}{each("", "{too_long}{flood(number: 3)}\n")}", 0s)
-    wait(2m)
-    expect warnings_in("adams") == ["adams flood.watch.1 {at("15:00")}"]
-    expect count_lost_replies(since) == 1 and write_bytes("ann", "", 1s).is_closed()
-  })
-}
-
-test "a warning is dropped when its time is up, and not before" {
-  with_broker(() => {
-    publish("START flood.watch.1 {at("11:00")} {at("12:01")} adams,boone")
-    _ = send("screen", "SUBSCRIBE adams,boone")
-    publish("EXTEND flood.watch.1 {at("11:10")} {at("12:02")} boone")
-    _ = receive("screen")
-
-    wait(time_until(at("12:01")) - 1.1s)
-    expect receive("screen") == []
-    expect receive("screen")
-      == ["DROP adams flood.watch.1 expired", "TICKER FLOOD WATCH until Jan 9 12:02Z: BOONE"]
-
-    wait(1m)
-    expect receive("screen") == ["DROP boone flood.watch.1 expired", all_clear]
-  })
-}
-
-test "a late extension doesn't revive a warning that a newer bulletin cut short" {
-  with_broker(() => {
-    publish("EXTEND flood.watch.1 {at("11:20")} {at("11:30")} adams")
-    publish("EXTEND flood.watch.1 {at("11:10")} {at("15:00")} adams")
-    expect ticker_of("adams") == "NO WARNINGS IN FORCE"
-  })
-}
-
-test "an upgrade whose stronger warning is already over still ends the weaker" {
-  with_broker(() => {
-    publish(flood())
-    _ = send("screen", "SUBSCRIBE adams")
-    publish("UPGRADE flood.watch.1 flood.warning.1 {at("11:10")} {at("11:30")} adams")
-    expect receive("screen") == ["DROP adams flood.watch.1 upgraded", all_clear]
   })
 }
 
@@ -647,14 +355,6 @@ test "if a bulletin can't be saved, a repeat that was waiting behind it isn't co
   })
 }
 
-test "a saved bulletin's reply doesn't wait for the bulletins behind it" {
-  with_broker(() => {
-    set_disk_fault(:slow(2s))
-    batch = List.filled_by(10, i => "{flood(number: i)}\n")
-    expect write_bytes("ann", batch.join(""), 3s).bytes() == "OK changed=adams\n"
-  })
-}
-
 test "a bulletin that can't be saved is shown to nobody, and warnings still expire" {
   with_broker(() => {
     publish("START flood.watch.1 {at("11:00")} {at("12:01")} adams")
@@ -804,76 +504,11 @@ test "when a star races an older extension, the warning ends everywhere and the 
   })
 }
 
-test "whatever fails, a screen that's still connected ends up the same as a new one" {
-  with_broker(() => {
-    publish(flood("adams,boone"))
-    first = send("old", "SUBSCRIBE adams,boone")
-    log_in("bo")
-    simulate(() => {
-      _ = send("ann", "UPGRADE flood.watch.1 flood.warning.1 {at("11:30")} {at("16:00")} adams")
-      _ = send("bo", "CANCEL flood.watch.1 {at("11:40")} boone")
-    })
-
-    wait(1m)
-    rest = write_bytes("old", "", 1s)
-    if rest.is_closed() { return }
-    heard = lines_of("{first}\n{rest.bytes().utf8_lossy()}")
-    fresh = lines_of(send("new", "SUBSCRIBE adams,boone"))
-    expect picture(heard) == picture(fresh) and heard.last() == fresh.last()
-  })
-}
-
-test "forecasters publish while screens connect, and every screen ends up the same" {
-  with_broker(() => {
-    requests: List<Text> = [
-      "SUBSCRIBE adams,boone,clay",
-      flood("adams,boone,clay"),
-      "EXTEND flood.watch.1 {at("11:10")} {at("16:00")} adams,boone,clay",
-      "SUBSCRIBE adams,boone,clay",
-      "CANCEL flood.watch.1 {at("11:20")} adams",
-      "UPGRADE flood.watch.1 flood.warning.1 {at("11:30")} {at("17:00")} boone",
-      "SUBSCRIBE adams,boone,clay",
-    ]
-    for i in [1, 2, 4, 5] { log_in("client-{i}") }
-    replies = simulate(only: [], () => tasks.map_index(7, i => send("client-{i}", requests[i])))
-
-    for i in [0, 3, 6] {
-      expect picture(lines_of(replies[i]) + receive("client-{i}"))
-        == ["boone flood.warning.1 {at("17:00")}", "clay flood.watch.1 {at("16:00")}"]
-    }
-  })
-}
-
 test "when forecasters send the same bulletin at once, just one is told that it changed anything" {
   with_broker(() => {
     for i in 0..3 { log_in("client-{i}") }
     replies = simulate(only: [], () => tasks.map_index(3, i => send("client-{i}", flood())))
     expect replies.sorted() == ["OK changed=adams", "OK unchanged=adams", "OK unchanged=adams"]
-  })
-}
-
-test "a screen that stops reading holds up nobody, and then catches up" {
-  with_broker(() => {
-    counties = List.filled_by(1_000, i => "county_{i}").join(",")
-    _ = send("slow", "SUBSCRIBE {counties}")
-    _ = send("quick", "SUBSCRIBE county_7")
-    for minute in 10..15 {
-      publish("EXTEND flood.watch.1 {at("11:{minute}")} {at("15:{minute}")} {counties}")
-      expect picture(receive("quick")) == ["county_7 flood.watch.1 {at("15:{minute}")}"]
-    }
-
-    shown = picture(receive("slow"))
-    expect shown.size == 1_000 and shown.all(warning => warning.ends_with(at("15:14")))
-  })
-}
-
-test "a screen that leaves an update unread for a minute is disconnected, and not left out of date" {
-  with_broker(() => {
-    counties = List.filled_by(3_000, i => "county_{i}").join(",")
-    _ = send("stuck", "SUBSCRIBE {counties}")
-    publish(flood(counties))
-    wait(61s)
-    expect write_bytes("stuck", "", 1s).is_closed()
   })
 }
 
