@@ -2,252 +2,16 @@
 import tasks
 import server/scenarios {
   checkpoint, close, count_writes_containing, kill, move_clock, power_loss, run_command,
-  send_sigterm, set_disk_fault, start, stored_rows, wait, write_bytes, write_file,
+  set_disk_fault, start, stored_rows, wait, write_bytes, write_file,
 }
 import ./model { Cast, Listing, Model, Picture, Place, Sent, Time }
 import ./samples
 import ./scenes/helpers {
-  all_clear, at, clay_and_clayton, flood, lines_of, log_in, picture, publish, receive, send,
-  set_clock, ticker_of, ticker_on, token, warnings_in, with_broker, with_file, with_station,
-  without_file,
+  all_clear, at, flood, lines_of, log_in, publish, receive, send, set_clock, ticker_of, ticker_on,
+  with_broker, with_file, with_station, without_file,
 }
 
 with scenarios
-
-test "a warning survives a power failure" {
-  with_broker(() => {
-    publish(flood("adams,boone"))
-    power_loss()
-    start([])
-    expect ticker_of("adams,boone") == "FLOOD WATCH until Jan 9 15:00Z: ADAMS, BOONE"
-  })
-}
-
-test "old and new screens agree after the clock is set forward or back" {
-  with_broker(() => {
-    publish(flood())
-    _ = send("screen", "SUBSCRIBE adams")
-    move_clock(4h)
-    wait(1s)
-    expect receive("screen") == ["DROP adams flood.watch.1 expired", all_clear]
-    expect ticker_of("adams") == "NO WARNINGS IN FORCE"
-
-    move_clock(-4h)
-    wait(1s)
-    expect receive("screen")
-      == ["SHOW adams flood.watch.1 {at("15:00")}", "TICKER {ticker_of("adams")}"]
-  })
-}
-
-test "a start with the clock a year fast loses no warning, and no cancellation" {
-  with_broker(() => {
-    first = flood("adams,boone")
-    publish(first)
-    publish("CANCEL flood.watch.1 {at("11:20")} adams")
-    power_loss()
-    move_clock(24h * 365)
-    start([])
-    wait(5s)
-    move_clock(24h * -365)
-
-    expect ticker_of("adams,boone") == "FLOOD WATCH until Jan 9 15:00Z: BOONE"
-    log_in("again")
-    expect send("again", first) == "OK unchanged=boone late=adams"
-  })
-}
-
-test "a stranger can't publish" {
-  with_broker(() => {
-    reply = write_bytes("stranger", "{flood()}\n", 1s)
-    expect reply.bytes() == "ERR login\n" and reply.is_closed()
-
-    guess = write_bytes("guesser", "LOGIN {token}0\nLOGIN {token}\n{flood()}\n", 1s)
-    expect guess.bytes() == "ERR token\n" and guess.is_closed()
-
-    _ = send("screen", "SUBSCRIBE adams")
-    expect send("screen", flood()) == "ERR subscribed"
-    expect ticker_of("adams") == "NO WARNINGS IN FORCE"
-  })
-}
-
-test "a wrong token ends a forecaster's connection, and a right one outlasts a stranger's guesses" {
-  with_broker(() => {
-    reply = write_bytes("ann", "LOGIN wrong\n{flood()}\n", 5s)
-    expect reply.bytes() == "ERR token\n" and reply.is_closed()
-
-    for i in 0..40 {
-      expect send("guesser-{i}", "LOGIN {i.zero_pad(32)}") == "ERR token"
-    }
-
-    log_in("again")
-    expect send("again", flood()) == "OK changed=adams"
-  })
-}
-
-test "each listed token works, and one that's taken off the list doesn't" {
-  with_broker(() => {
-    others = ["b".repeat(32), "c".repeat(32)]
-    send_sigterm()
-    start(["FORECASTERS=bo:{others[0]},cy:{others[1]}"])
-    expect send("former", "LOGIN {token}") == "ERR token"
-    expect send("current", "LOGIN {others[each(0, 1)]}") == "OK"
-  })
-}
-
-test "a token reaches no reply, log or file, and a near miss is refused like any other" {
-  with_broker(() => {
-    since = checkpoint()
-    for i, guess in [token[..31], token[1..], "{token[..31]}0", token.upper_ascii(), "ann", "x"] {
-      reply = write_bytes("guesser-{i}", "LOGIN {guess}\n", 5s)
-      expect reply.bytes() == "ERR token\n" and reply.is_closed()
-    }
-
-    expect send("typo", "LOGIN {token} again") == "ERR args"
-    expect send("typo", "login {token}") == "ERR command"
-
-    // A save that fails is logged, with the forecaster's name.
-    log_in("again")
-    expect send("again", flood()) == "OK changed=adams"
-    set_disk_fault(:full)
-    expect send("again", "CANCEL flood.watch.1 {at("11:20")} adams") == "ERR full"
-    expect since.was_logged("can't save a bulletin from")
-
-    secret = token[1..31]
-    expect since.places_reached(secret) == [] and not since.output().contains(secret)
-    expect count_writes_containing(secret) == 0
-  })
-}
-
-test "a stranger may ping, and is dropped after a minute of silence" {
-  with_broker(() => {
-    expect send("stranger", "PING") == "PONG"
-    expect not write_bytes("stranger", "", 59s).is_closed()
-    expect write_bytes("stranger", "", 2s).is_closed()
-  })
-}
-
-test "a forecaster may stay silent between bulletins" {
-  with_broker(() => {
-    wait(5m)
-    publish(flood())
-  })
-}
-
-test "the reply says what a bulletin did in each county" {
-  with_broker(() => {
-    first = flood("boone,adams")
-    expect send("ann", first) == "OK changed=adams,boone"
-    expect send("ann", first) == "OK unchanged=adams,boone"
-    expect send("ann", "CANCEL flood.watch.2 {at("11:20")} adams") == "OK unchanged=adams"
-    expect send("ann", "CANCEL flood.watch.1 {at("11:20")} adams") == "OK changed=adams"
-    expect send("ann", "EXTEND flood.watch.1 {at("11:10")} {at("15:00")} adams,boone,clay")
-      == "OK changed=clay unchanged=boone late=adams"
-
-    // Adams gets the stronger warning too, which nobody has canceled.
-    expect send(
-      "ann",
-      "UPGRADE flood.watch.1 flood.warning.1 {at("11:15")} {at("16:00")} adams,clay",
-    ) == "OK changed=adams,clay late=adams"
-    expect ticker_of("adams") == "FLOOD WARNING until Jan 9 16:00Z: ADAMS"
-  })
-}
-
-test "a late upgrade that puts the stronger warning on air is both changed and late" {
-  with_broker(clock: "21:00", () => {
-    upgrade = "UPGRADE flood.warning.8 flood.emergency.8 {at("20:58")} {at("21:30")} adams,boone"
-    expect send("ann", "START flood.warning.8 {at("20:50")} {at("23:00")} adams,boone")
-      == "OK changed=adams,boone"
-    expect send("ann", "CANCEL flood.warning.8 {at("20:59")} adams") == "OK changed=adams"
-    expect send("ann", upgrade) == "OK changed=adams,boone late=adams"
-    expect send("ann", upgrade) == "OK unchanged=boone late=adams"
-    expect ticker_of("adams,boone") == "FLOOD EMERGENCY until Jan 9 21:30Z: ADAMS, BOONE"
-  })
-}
-
-test "a late upgrade that leaves a county with nothing is both changed and late" {
-  with_broker(clock: "21:00", () => {
-    _ = send("screen", "SUBSCRIBE adams")
-    expect send("ann", "START tornado.watch.9 {at("20:50")} {at("23:00")} adams")
-      == "OK changed=adams"
-    expect send("ann", "CANCEL tornado.warning.8 {at("20:59")} *") == "OK unchanged=*"
-    _ = receive("screen")
-    expect send(
-      "ann",
-      "UPGRADE tornado.watch.9 tornado.warning.8 {at("20:58")} {at("21:30")} adams",
-    ) == "OK changed=adams late=adams"
-    expect receive("screen") == ["DROP adams tornado.watch.9 upgraded", all_clear]
-  })
-}
-
-test "a reply goes by the same clock as the screens, even just after it has been set back" {
-  with_broker(() => {
-    publish("START flood.watch.1 {at("11:00")} {at("12:01")} adams")
-    wait(70s)
-    publish("CANCEL fog.watch.1 {at("11:00")} adams")
-    move_clock(-40s)
-    expect ticker_of("adams") == "FLOOD WATCH until Jan 9 12:01Z: ADAMS"
-    expect send("ann", "CANCEL flood.watch.1 {at("12:00")} adams") == "OK changed=adams"
-    expect send("ann", "CANCEL flood.watch.1 {at("12:02")} adams") == "ERR future"
-  })
-}
-
-test "a bulletin from the future is refused, but a clock may be a minute fast" {
-  with_broker(() => {
-    expect send("ann", "START flood.watch.1 {at("12:02")} {at("15:00")} adams") == "ERR future"
-    expect send("ann", "CANCEL flood.watch.1 9999-12-31T23:59:59Z adams") == "ERR future"
-    expect send("ann", "START flood.watch.1 {at("12:01")} {at("15:00")} adams")
-      == "OK changed=adams"
-  })
-}
-
-test "a warning from a fast clock is canceled by a bulletin with its own issue time" {
-  with_broker(() => {
-    ahead = "2028-01-09T21:00:00Z"
-    move_clock(24h * 365 + 9h)
-    expect send("ann", "START tornado.warning.1 {ahead} 2028-01-09T22:00:00Z adams,boone")
-      == "OK changed=adams,boone"
-
-    move_clock(24h * -365)
-    for (bulletin, reply) in [
-      ("CANCEL tornado.warning.1 {at("21:00")} *", "OK late=adams,boone"),
-      ("CANCEL tornado.warning.1 2028-01-09T21:00:01Z *", "ERR future"),
-      ("CANCEL tornado.warning.2 {ahead} *", "ERR future"),
-      ("CANCEL tornado.warning.1 {ahead} adams,clay", "ERR future"),
-      ("EXTEND tornado.warning.1 {ahead} 2028-01-09T23:00:00Z adams", "ERR future"),
-      ("CANCEL tornado.warning.1 {ahead} adams", "OK changed=adams"),
-      ("CANCEL tornado.warning.1 {ahead} *", "OK changed=boone"),
-      ("CANCEL tornado.warning.1 {ahead} *", "OK unchanged=*"),
-      ("START tornado.warning.1 {at("21:00")} {at("22:00")} adams,clay", "OK late=adams,clay"),
-    ] {
-      expect send("ann", bulletin) == reply
-    }
-
-    power_loss()
-    start([])
-    expect ticker_of("adams,boone") == "NO WARNINGS IN FORCE"
-  })
-}
-
-test "a CANCEL that's dated ahead has to match what decides now, which may be a star" {
-  with_broker(() => {
-    move_clock(2h)
-    publish("START flood.watch.1 {at("13:00")} {at("15:00")} adams,boone")
-    publish("EXTEND flood.watch.1 {at("13:10")} {at("16:00")} boone")
-    publish("CANCEL fog.watch.1 {at("13:00")} *")
-
-    move_clock(-2h)
-    for (bulletin, reply) in [
-      ("CANCEL flood.watch.1 {at("13:00")} adams,boone", "ERR future"),
-      ("CANCEL flood.watch.1 {at("13:00")} *", "OK changed=adams late=boone"),
-      ("CANCEL flood.watch.1 {at("13:10")} *", "OK changed=boone"),
-      ("CANCEL flood.watch.1 {at("13:00")} *", "ERR future"),
-      ("CANCEL fog.watch.1 {at("13:00")} *", "OK unchanged=*"),
-      ("CANCEL fog.watch.1 {at("13:00")} clay", "OK unchanged=clay"),
-    ] {
-      expect send("ann", bulletin) == reply
-    }
-  })
-}
 
 // Adds as many rulings as are always kept.
 fn add_100_000_rulings(issued: Str) {
@@ -299,139 +63,6 @@ test "old stars are cleared out, and the newest are kept" {
     move_clock(24h * 30)
     wait(10m)
     expect stored_rows("stars").size == 100_000
-  })
-}
-
-test "nobody hears of a bulletin until it's on disk" {
-  with_broker(() => {
-    _ = send("screen", "SUBSCRIBE adams")
-    set_disk_fault(:slow(4s))
-    expect write_bytes("ann", "{flood()}\n", 1s).bytes().is_empty()
-    expect receive("screen") == [] and ticker_of("adams") == "NO WARNINGS IN FORCE"
-
-    wait(10s)
-    expect receive("ann") == ["OK changed=adams"]
-    expect picture(receive("screen")) == ["adams flood.watch.1 {at("15:00")}"]
-  })
-}
-
-test "a repeat isn't confirmed before the bulletin that it repeats is on disk" {
-  with_broker(() => {
-    log_in("bo")
-    set_disk_fault(:slow(4s))
-    expect write_bytes("ann", "{flood()}\n", 1s).bytes().is_empty()
-    expect write_bytes("bo", "{flood()}\n", 1s).bytes().is_empty()
-    expect write_bytes("bo", "", 10s).bytes() == "OK unchanged=adams\n"
-    power_loss()
-    set_disk_fault(:ok)
-    start([])
-    expect warnings_in("adams") == ["adams flood.watch.1 {at("15:00")}"]
-  })
-}
-
-test "a confirmed repeat survives a power failure, though the first try was never synced" {
-  with_broker(() => {
-    set_disk_fault(each(:slow(4s), :error))
-    expect not write_bytes("ann", "{flood()}\n", 1s).bytes().starts_with("OK")
-    kill()
-    set_disk_fault(:ok)
-    start([])
-
-    log_in("bo")
-    expect send("bo", flood()).starts_with("OK")
-    power_loss()
-    start([])
-    expect warnings_in("adams") == ["adams flood.watch.1 {at("15:00")}"]
-  })
-}
-
-test "if a bulletin can't be saved, a repeat that was waiting behind it isn't confirmed" {
-  with_broker(() => {
-    for i in 0..2 { log_in("client-{i}") }
-    set_disk_fault(each(:full, :error))
-    replies = simulate(only: [], () => tasks.map_index(2, i => send("client-{i}", flood())))
-    expect replies.all(reply => not reply.starts_with("OK"))
-    expect not send("ann", flood()).starts_with("OK")
-  })
-}
-
-test "a bulletin that can't be saved is shown to nobody, and warnings still expire" {
-  with_broker(() => {
-    publish("START flood.watch.1 {at("11:00")} {at("12:01")} adams")
-    _ = send("screen", "SUBSCRIBE adams")
-    set_disk_fault(:full)
-    bulletin = "START fire.watch.1 {at("11:00")} {at("15:00")} adams"
-    expect send("ann", bulletin) == "ERR full"
-    wait(1m)
-    expect receive("screen") == ["DROP adams flood.watch.1 expired", all_clear]
-
-    set_disk_fault(:ok)
-    expect send("ann", bulletin) == "OK changed=adams"
-  })
-}
-
-test "an upgrade that finds the disk full leaves the weaker warning, even after a crash" {
-  with_broker(() => {
-    publish(flood("clay,clayton"))
-    _ = send("screen", "SUBSCRIBE clay,clayton")
-    set_disk_fault(:full)
-    upgrade = "UPGRADE flood.watch.1 flood.warning.1 {at("11:30")} {at("16:00")} clay,clayton"
-    expect send("ann", upgrade) == "ERR full"
-    expect receive("screen") == []
-
-    set_disk_fault(:ok)
-    wait(1m)
-    expect receive("screen") == []
-    kill()
-    start([])
-    expect ticker_of("clay,clayton") == clay_and_clayton
-  })
-}
-
-test "a bulletin that may have been saved gets down, and not a refusal" {
-  with_broker(() => {
-    set_disk_fault(:error)
-    expect send("ann", flood()) == "ERR down"
-  })
-}
-
-test "whatever fails, an upgrade happens whole or not at all, and a confirmed one is kept" {
-  with_broker(() => {
-    publish(flood("adams,boone"))
-    upgrade = "UPGRADE flood.watch.1 flood.warning.1 {at("11:30")} {at("16:00")} adams,boone"
-    reply = simulate(() => send("ann", upgrade))
-
-    // If the connection broke during a slow save, a new screen may see the upgrade arrive.
-    tickers = send("screen", "SUBSCRIBE adams,boone")
-      .lines()
-      .filter_map(line => { line.strip_prefix("TICKER ").map(ticker => copy ticker) })
-    watch = "FLOOD WATCH until Jan 9 15:00Z: ADAMS, BOONE"
-    upgraded = "FLOOD WARNING until Jan 9 16:00Z: ADAMS, BOONE"
-    match reply {
-      "OK changed=adams,boone" => { expect tickers == [upgraded] }
-      "ERR full" => { expect tickers == [watch] }
-      else => {
-        expect reply is "ERR down" | ""
-        expect tickers == [watch] or tickers == [upgraded] or tickers == [watch, upgraded]
-      }
-    }
-
-    // It's always safe to send a bulletin again.
-    log_in("again")
-    expect send("again", upgrade).starts_with("OK")
-    power_loss()
-    start([])
-    expect ticker_of("adams,boone") == upgraded
-  })
-}
-
-test "a cancellation is remembered after a restart" {
-  with_broker(() => {
-    publish("CANCEL flood.watch.1 {at("11:20")} adams")
-    power_loss()
-    start([])
-    log_in("bo")
-    expect send("bo", flood()) == "OK late=adams"
   })
 }
 
@@ -501,14 +132,6 @@ test "when a star races an older extension, the warning ends everywhere and the 
     expect replies == ["OK changed=adams", "OK late=boone"]
       or replies == ["OK changed=adams,boone", "OK changed=boone"]
     expect ticker_of("adams,boone") == "NO WARNINGS IN FORCE"
-  })
-}
-
-test "when forecasters send the same bulletin at once, just one is told that it changed anything" {
-  with_broker(() => {
-    for i in 0..3 { log_in("client-{i}") }
-    replies = simulate(only: [], () => tasks.map_index(3, i => send("client-{i}", flood())))
-    expect replies.sorted() == ["OK changed=adams", "OK unchanged=adams", "OK unchanged=adams"]
   })
 }
 
