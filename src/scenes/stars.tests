@@ -4,16 +4,15 @@ import server/scenarios { kill, move_clock, power_loss, start, wait, write_file 
 import ../samples
 import ./helpers {
   all_clear, at, flood, log_in, publish, receive, send, ticker_of, ticker_on, with_broker,
-  with_station, without_file,
+  without_file,
 }
 
 with scenarios
 
-test "a star cancels a warning wherever it has spread, and nothing else" {
-  with_station(() => {
-    write_file("station.txt", "{samples.file}\nCOUNTY clay CLAY\n")
-    start([])
-    log_in("bo")
+// Starts with tornado.watch.1 in Adams, Boone and St. Louis, and already canceled in Clay. Boone
+// also has tornado.watch.2, and Adams has flood.warning.1. The screen "north" is up to date.
+fn with_three_warnings(scene: fn()) {
+  with_broker(clock: "21:00", station: "{samples.file}\nCOUNTY clay CLAY\n", () => {
     _ = send("north", "CHANNEL north")
     for (bulletin, counties) in [
       ("START tornado.watch.1 {at("20:00")} {at("23:00")}", "adams,boone,clay"),
@@ -22,50 +21,88 @@ test "a star cancels a warning wherever it has spread, and nothing else" {
       ("START flood.warning.1 {at("20:20")} {at("22:00")}", "adams"),
       ("CANCEL tornado.watch.1 {at("20:25")}", "clay"),
     ] {
-      expect send("bo", "{bulletin} {counties}") == "OK changed={counties}"
+      expect send("ann", "{bulletin} {counties}") == "OK changed={counties}"
     }
 
     _ = receive("north")
-    watch_in_boone = "TORNADO WATCH until Jan 9 5:30 PM CST: BOONE"
-    expect send("bo", "CANCEL tornado.watch.1 {at("20:30")} *") == "OK changed=adams,boone,st_louis"
+    scene()
+  })
+}
+
+fn cancel_first_watch() {
+  expect send("ann", "CANCEL tornado.watch.1 {at("20:30")} *") == "OK changed=adams,boone,st_louis"
+}
+
+const flood_in_adams = "FLOOD WARNING until Jan 9 4:00 PM CST: ADAMS"
+const second_watch = "TORNADO WATCH until Jan 9 5:30 PM CST: BOONE"
+
+test "a star cancels a warning wherever it has spread, and nothing else" {
+  with_three_warnings(() => {
+    cancel_first_watch()
     expect receive("north") == [
       "DROP adams tornado.watch.1 canceled",
       "DROP boone tornado.watch.1 canceled",
       "DROP st_louis tornado.watch.1 canceled",
-      "TICKER FLOOD WARNING until Jan 9 4:00 PM CST: ADAMS | {watch_in_boone}",
+      "TICKER {flood_in_adams} | {second_watch}",
     ]
+  })
+}
 
-    // A repeat or a wrong number stands out.
-    expect send("bo", "CANCEL tornado.watch.1 {at("20:30")} *") == "OK unchanged=*"
-    expect send("bo", "CANCEL tornado.watch.9 {at("20:30")} *") == "OK unchanged=*"
+test "a star that's repeated or has a wrong number says so, and sends a screen nothing" {
+  with_three_warnings(() => {
+    cancel_first_watch()
+    _ = receive("north")
+    expect send("ann", "CANCEL tornado.watch.1 {at("20:30")} *") == "OK unchanged=*"
+    expect send("ann", "CANCEL tornado.watch.9 {at("20:30")} *") == "OK unchanged=*"
     expect receive("north") == []
+  })
+}
 
-    // A star gives way to a newer bulletin, whichever arrives first.
-    flood_in_boone = "FLOOD WARNING until Jan 9 4:30 PM CST: BOONE"
-    expect send("bo", "EXTEND flood.warning.1 {at("20:50")} {at("22:30")} boone")
+test "a star gives way to a newer bulletin that arrived before it" {
+  with_three_warnings(() => {
+    cancel_first_watch()
+    expect send("ann", "EXTEND flood.warning.1 {at("20:50")} {at("22:30")} boone")
       == "OK changed=boone"
     _ = receive("north")
-    expect send("bo", "CANCEL flood.warning.1 {at("20:40")} *") == "OK changed=adams late=boone"
-    expect receive("north")
-      == ["DROP adams flood.warning.1 canceled", "TICKER {flood_in_boone} | {watch_in_boone}"]
+    expect send("ann", "CANCEL flood.warning.1 {at("20:40")} *") == "OK changed=adams late=boone"
+    expect receive("north") == [
+      "DROP adams flood.warning.1 canceled",
+      "TICKER FLOOD WARNING until Jan 9 4:30 PM CST: BOONE | {second_watch}",
+    ]
+  })
+}
 
-    watch_in_st_louis = "TORNADO WATCH until Jan 9 5:00 PM CST: ST. LOUIS"
-    expect send("bo", "START tornado.watch.1 {at("20:55")} {at("23:00")} st_louis")
+test "a star gives way to a newer bulletin that arrives after it" {
+  with_three_warnings(() => {
+    cancel_first_watch()
+    _ = receive("north")
+    expect send("ann", "START tornado.watch.1 {at("20:55")} {at("23:00")} st_louis")
       == "OK changed=st_louis"
     expect receive("north") == [
       "SHOW st_louis tornado.watch.1 {at("23:00")}",
-      "TICKER {flood_in_boone} | {watch_in_st_louis} | {watch_in_boone}",
+      "TICKER {flood_in_adams} | TORNADO WATCH until Jan 9 5:00 PM CST: ST. LOUIS | {second_watch}",
     ]
+  })
+}
 
-    // It doesn't follow an upgrade.
-    expect send("bo", "UPGRADE tornado.watch.2 tornado.warning.5 {at("20:56")} {at("21:30")} boone")
-      == "OK changed=boone"
+test "a star doesn't follow an upgrade" {
+  with_three_warnings(() => {
+    upgrade = "UPGRADE tornado.watch.2 tornado.warning.5 {at("20:56")} {at("21:30")} boone"
+    expect send("ann", upgrade) == "OK changed=boone"
     _ = receive("north")
-    expect send("bo", "CANCEL tornado.watch.2 {at("20:57")} *") == "OK unchanged=*"
+    expect send("ann", "CANCEL tornado.watch.2 {at("20:57")} *") == "OK unchanged=*"
     expect receive("north") == []
-    tornado_group = "TORNADO WARNING until Jan 9 3:30 PM CST: BOONE"
-    expect ticker_on("north") == "{tornado_group} | {flood_in_boone} | {watch_in_st_louis}"
+    expect ticker_on("north")
+      == [
+        "TORNADO WARNING until Jan 9 3:30 PM CST: BOONE",
+        flood_in_adams,
+        "TORNADO WATCH until Jan 9 5:00 PM CST: ADAMS, BOONE, ST. LOUIS",
+      ].join(" | ")
+  })
+}
 
+test "a star has to stand alone, and only CANCEL takes it" {
+  with_three_warnings(() => {
     times = "{at("20:58")} {at("23:00")}"
     for misplaced in [
       "CANCEL flood.warning.1 {at("20:58")} boone,*",
@@ -74,19 +111,29 @@ test "a star cancels a warning wherever it has spread, and nothing else" {
       "EXTEND flood.warning.1 {times} *",
       "UPGRADE flood.warning.1 flood.emergency.1 {times} *",
     ] {
-      expect send("bo", misplaced) == "ERR county"
+      expect send("ann", misplaced) == "ERR county"
     }
 
-    expect send("bo", "CANCEL flood.warning.1 {at("21:02")} *") == "ERR future"
+    expect receive("north") == []
+  })
+}
+
+test "a star is refused if it's from the future or from a stranger" {
+  with_three_warnings(() => {
+    expect send("ann", "CANCEL flood.warning.1 {at("21:02")} *") == "ERR future"
     expect send("stranger", "CANCEL flood.warning.1 {at("20:58")} *") == "ERR login"
     expect receive("north") == []
+  })
+}
 
-    // It reaches a county that has been taken out of the file.
-    expect send("bo", "START flood.watch.3 {times} clay,dona_ana") == "OK changed=clay,dona_ana"
+test "a star reaches a county that has been taken out of the station file" {
+  with_three_warnings(() => {
+    expect send("ann", "START flood.watch.3 {at("20:58")} {at("23:00")} clay,dona_ana")
+      == "OK changed=clay,dona_ana"
     write_file("station.txt", samples.file)
     start([])
-    log_in("cy")
-    expect send("cy", "CANCEL flood.watch.3 {at("20:59")} *") == "OK changed=clay,dona_ana"
+    log_in("bo")
+    expect send("bo", "CANCEL flood.watch.3 {at("20:59")} *") == "OK changed=clay,dona_ana"
     kill()
     start(without_file)
     expect send("screen", "SUBSCRIBE clay,dona_ana") == "OK\n{all_clear}"
