@@ -3,7 +3,7 @@ import tasks
 import server/scenarios { checkpoint, send_sigterm, wait, write_bytes }
 import ./helpers {
   all_clear, at, flood, lines_of, log_in, picture, publish, receive, send, ticker_of, time_until,
-  with_broker,
+  token, warnings_in, with_broker,
 }
 
 with scenarios
@@ -97,6 +97,42 @@ test "a screen may stay silent or ping, and half a line doesn't hold up its upda
     expect receive("screen").size == 2
     expect send("screen", "NG") == "PONG"
     expect send("screen", "a".repeat(70_000)) == "ERR too_long"
+  })
+}
+
+test "a screen that leaves a line unfinished is dropped after 30 seconds, though it gets updates" {
+  with_broker(clock: "21:00", () => {
+    _ = send("screen", "SUBSCRIBE adams")
+    since = checkpoint()
+    _ = write_bytes("screen", "PI", 0s)
+    wait(15s)
+    publish("START flood.warning.1 {at("20:59")} {at("23:00")} adams")
+    expect receive("screen") == [
+      "SHOW adams flood.warning.1 {at("23:00")}",
+      "TICKER FLOOD WARNING until Jan 9 23:00Z: ADAMS",
+    ]
+
+    rest = write_bytes("screen", "", 1m)
+    expect rest.bytes().is_empty() and rest.is_closed()
+    expect 30_000 <= checkpoint().at - since.at <= 30_100
+  })
+}
+
+test "a forecaster who subscribes is a screen from then on" {
+  with_broker(clock: "21:00", () => {
+    untidy = "  START\tFlood.WATCH.007   {at("20:59")} {at("23:00")}  Adams,ADAMS \r"
+    expect send("ann", untidy) == "OK changed=adams"
+    expect send("ann", "SUBSCRIBE adams").lines() == [
+      "OK",
+      "SHOW adams flood.watch.7 {at("23:00")}",
+      "TICKER FLOOD WATCH until Jan 9 23:00Z: ADAMS",
+    ]
+    expect send("ann", "CANCEL flood.watch.7 {at("21:00")} adams") == "ERR subscribed"
+    expect send("ann", "LOGIN {token}") == "ERR subscribed"
+
+    reply = write_bytes("ann", "\n", 1s)
+    expect reply.bytes() == "ERR command\n" and reply.is_closed()
+    expect warnings_in("adams") == ["adams flood.watch.7 {at("23:00")}"]
   })
 }
 

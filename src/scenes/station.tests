@@ -143,6 +143,20 @@ test "on the night that the clocks go back, each ending time has its own offset"
   })
 }
 
+test "on-air names may differ only by case, and go in the order of the counties' own names" {
+  file = """
+    HAZARD flood
+    COUNTY adams Adams
+    COUNTY adams_il ADAMS
+    CHANNEL all UTC adams_il,adams
+    """
+  with_broker(clock: "21:00", station: file, () => {
+    expect send("ann", "START flood.watch.1 {at("20:59")} {at("23:00")} adams_il,adams")
+      == "OK changed=adams,adams_il"
+    expect ticker_on("all") == "FLOOD WATCH until Jan 9 11:00 PM UTC: Adams, ADAMS"
+  })
+}
+
 test "without a station file, any name will do, danger doesn't count, and there are no channels" {
   with_broker(clock: "21:00", () => {
     expect send("ann", storm_upgrade()) == "ERR weaker"
