@@ -4,9 +4,6 @@ import ./rejection { Rejection }
 import ./rulings { Ruling, max_duration }
 import ./station { Station, is_listed_before }
 
-// How far ahead of the broker's clock a forecaster's may be.
-const max_clock_skew = 1m
-
 // A start and an extension are both `:in_force`, since either may be the first to arrive.
 pub type Action = in_force(until: Moment) | cancel | upgrade(stronger: Warning, until: Moment)
 
@@ -130,9 +127,6 @@ spec fn is_listed(station: Station?, warning: Warning, counties: [County]) -> Bo
   listed = station else return true
   listed.hazards.has(warning.hazard) and counties.all(county => listed.on_air_names.has(county))
 }
-
-// A bulletin that was dated next year would overrule every one that's dated now.
-pub fn Bulletin.is_from_future(self, now: Moment) -> Bool { @issued > now + max_clock_skew }
 
 // What this bulletin rules in each of its counties.
 pub fn Bulletin.rulings(self) -> List<(Warning, Ruling)> {

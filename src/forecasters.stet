@@ -5,10 +5,13 @@ import server/auth_throttle
 import server/config
 import server/rules
 import server/saved_state
+import ./acceptance
 import ./bulletins { Bulletin }
-import ./receipts
 import ./rejection { Rejection }
-import ./state { State, database, max_rulings }
+import ./state { database, ruling_limit }
+
+// The status of the store's own error when memory or the disk is full.
+const insufficient_storage = 507
 
 // Only `log_in` can make one of these.
 pub type Forecaster { pub readonly name: Text }
@@ -30,44 +33,28 @@ pub fn Forecaster.publish(self, bulletin: Bulletin) -> Text {
   claim if result.starts_with("OK") { saved_state.Database.change returned _ }
 
   database.change(rules.no_caller(), (state, _) => {
-    claim if succeeds {
-      any State.publish(_, published) returned _ { published == bulletin }
+    // The change is to accept this bulletin at the present time, and it fails just when that does.
+    claim acceptance.accept.calls.size == 1 and succeeds == (acceptance.accept returned _)
+    claim before acceptance.accept(_, offered, at) {
+      offered == bulletin and last Clock.now returned at
     }
-
-    claim before State.publish(_, published) { published == bulletin }
-
-    // The reply is about this bulletin, at the present time, and is worked out beforehand.
-    claim before receipts.receipt(_, described, at) {
-      State.publish never called and described == bulletin and last Clock.now returned at
-    }
-
-    // A bulletin is only refused here if it's too early, or if it needs room that's kept for
-    // cancellations. The table has its own limit for those.
-    claim last Clock.now returned now
-      and succeeds
-        == (not (old state).is_too_early(bulletin, now)
-          and (bulletin.action is :cancel
-            or state.ruling_count() <= old state.ruling_count()
-            or state.ruling_count() <= 250_000))
 
     // The change's own time won't do, since it doesn't follow a small step back as screens do.
-    now = Clock.now()
-    if state.is_too_early(bulletin, now) { fail Rejection.future }
-    reply = receipts.receipt(state, bulletin, now)
-    room = max(max_rulings, state.ruling_count())
-    state.publish(bulletin)
-    if bulletin.action is not :cancel and state.ruling_count() > room {
-      fail error.new(507, "the store is full, at {max_rulings} pairs")
-    }
-
-    reply
+    acceptance.accept(edit state, bulletin, Clock.now())
   }) catch e {
-    match e {
-      Rejection(reason) => reason.reply()
+    rejection: Rejection = match e {
+      Rejection(:full) => {
+        limit = ruling_limit(bulletin)
+        Log.line("can't save a bulletin from {@name}: the store is full, at {limit} pairs")
+        :full
+      }
+      Rejection(other) => other
       error.Error(failure) => {
         Log.line("can't save a bulletin from {@name}: {failure}")
-        if failure.status == 507 { "ERR full" } else { "ERR down" }
+        if failure.status == insufficient_storage { :full } else { :down }
       }
     }
+
+    rejection.reply()
   }
 }

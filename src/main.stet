@@ -8,6 +8,7 @@ import tasks
 import server/config
 import server/listener
 import server/saved_state
+import ./acceptance
 import ./forecasters { Forecaster }
 import ./guests { Guests, Headcount }
 import ./state { State, database }
@@ -18,7 +19,8 @@ import ./upkeep
 
 // **One way in.** A bulletin only reaches the store from a connection, past the claims on
 // `answer_requests`. Upkeep is the only other code that makes a change.
-claim never uses State.publish except [Forecaster.publish]
+claim never uses State.publish except [acceptance.accept]
+claim never uses acceptance.accept except [Forecaster.publish]
 claim never uses Forecaster.publish except [talk.answer_requests]
 claim never uses saved_state.Database.change except [Forecaster.publish, upkeep.run]
 

@@ -1,4 +1,4 @@
-// Why a request was refused. The client gets "ERR" and the case's name, and nothing has changed.
+// Every word that a client can get after "ERR". Nothing has changed, except perhaps with `down`.
 pub type Rejection =
   | command               // There's no such command.
   | args                  // It has the wrong number of arguments.
@@ -11,7 +11,11 @@ pub type Rejection =
   | subscribed            // A screen can only send PING.
   | token                 // The token isn't a forecaster's.
   | login                 // Only a forecaster who has logged in can publish.
-  | future                // The bulletin's issue time is over a minute ahead.
+  | future                // It's over a minute ahead, and not a CANCEL dated like its warning.
+  | full                  // There's no room in the store, in memory or on the disk.
+  | down                  // The store has failed, and the bulletin may or may not have been saved.
+  | too_long              // The line is over 64 KB.
+  | busy                  // There's no place for another connection.
 
 pub fn Rejection.reply(self) -> Text {
   if self is :unlisted(names) { "ERR unlisted {names.join(",")}" } else { "ERR {@name}" }

@@ -1,7 +1,7 @@
 // Compares the rules with the model in model.tests, with a screen that reads only now and then.
+import ./acceptance
 import ./model { Cast, Listing, Model, Picture, Place, Sent, Time }
 import ./protocol
-import ./receipts
 import ./samples
 import ./station { Station }
 
@@ -16,10 +16,7 @@ fn clock_of(plain: Model) -> Moment { samples.moment(model.text_of(plain.now)) }
 fn reply_to(line: Str, edit state: State, now: Moment, file: Station? = none) -> Text {
   request = protocol.parse(line, file) catch reason { return reason.reply() }
   :publish(bulletin) = request else panic("not a bulletin")
-  if state.is_too_early(bulletin, now) { return "ERR future" }
-  reply = receipts.receipt(state, bulletin, now)
-  state.publish(bulletin)
-  reply
+  acceptance.accept(edit state, bulletin, now) catch reason { reason.reply() }
 }
 
 fn read_update(edit screen: Screen, state: State, now: Moment) -> List<Text> {

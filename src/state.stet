@@ -7,9 +7,14 @@ import ./names { County, Warning }
 import ./rulings { Ruling, merge }
 
 // Only a CANCEL may take the store past the first of these, so that a full store doesn't keep a
-// warning on air.
-pub const max_rulings = 250_000
+// warning on air. `acceptance.accept` enforces both, and the table's own limit only backs it up.
+const max_rulings_without_cancels = 250_000
 const max_rulings_with_cancels = 260_000
+
+// How many rulings this bulletin may take the store up to.
+pub fn ruling_limit(bulletin: Bulletin) -> Int {
+  if bulletin.action is :cancel { max_rulings_with_cancels } else { max_rulings_without_cancels }
+}
 
 // Forgetting can't be undone, and it goes by a clock that may be wrong. So this many of the newest
 // rulings are kept, and as many stars, however old they seem.
@@ -249,10 +254,10 @@ pub fn State.forget_old_stars(edit self, now: Moment, limit: Size, keep: Size) -
   outdated.size
 }
 
-// Returns whether the bulletin gets `ERR future`. A warning that was issued by a fast clock can
-// only be ended by a CANCEL that's dated like it, so that one is let through.
-pub fn State.is_too_early(self, bulletin: Bulletin, now: Moment) -> Bool {
-  spec is_dated_like_its_warning = match bulletin.area {
+// Returns whether a bulletin with this one's issue time now decides its warning in every county
+// that it lists, or for a star in at least one.
+pub fn State.is_dated_like_its_warning(self, bulletin: Bulletin) -> Bool {
+  claim result == match bulletin.area {
     :counties(named) => every county in named {
       @ruling(county, bulletin.warning)?.issued == bulletin.issued
     }
@@ -260,20 +265,13 @@ pub fn State.is_too_early(self, bulletin: Bulletin, now: Moment) -> Bool {
       or any county: County { @ruling(county, bulletin.warning)?.issued == bulletin.issued }
   }
 
-  claim result
-    == (bulletin.issued > now + 1m
-      and not (bulletin.action is :cancel and is_dated_like_its_warning))
-
-  if not bulletin.is_from_future(now) { return false }
-  if bulletin.action is not :cancel { return true }
-
   (warning, issued) = (bulletin.warning, bulletin.issued)
   match bulletin.area {
-    :counties(named) => not named.all(county => @ruling(county, warning)?.issued == issued)
+    :counties(named) => named.all(county => @ruling(county, warning)?.issued == issued)
 
     // An earlier star decides in every county that has no ruling of its own.
-    :everywhere => @stars.get(warning) != issued
-      and not @counties_of(warning).any(county => @ruling(county, warning)?.issued == issued)
+    :everywhere => @stars.get(warning) == issued
+      or @counties_of(warning).any(county => @ruling(county, warning)?.issued == issued)
   }
 }
 
@@ -360,28 +358,6 @@ fn State.add_county(self, edit board: Board, covered: County, now: Moment) {
 
 pub spec fn State.in_force_until(self, county: County, warning: Warning, now: Moment) -> Moment? {
   if @ruling(county, warning)?.verdict is some(:until(end)) and now < end { end } else { none }
-}
-
-// **No warning is stuck.** Whatever the clock says, a CANCEL that's dated like the bulletin that
-// put a warning in force is accepted, and ends it. Nothing calls this.
-pub fn a_warning_can_always_be_canceled(
-  edit state: State,
-  cancel: Bulletin,
-  county: County,
-  now: Moment,
-) -> ProofOnly<Bool> {
-  claim result
-
-  if cancel.action is not :cancel
-      or (cancel.area is :counties(named) and named != [county])
-      or state.ruling(county, cancel.warning)?.in_force_until(now) is none
-      or state.ruling(county, cancel.warning)?.issued != cancel.issued {
-    return proof_only(true)
-  }
-
-  is_refused = state.is_too_early(cancel, now)
-  state.publish(cancel)
-  proof_only(not is_refused and state.in_force_until(county, cancel.warning, now) is none)
 }
 
 spec fn hear(standing: Ruling?, arriving: Ruling?) -> Ruling? {

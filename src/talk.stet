@@ -229,9 +229,11 @@ fn wait_until_stale(
 
 // The listener calls this whenever a connection ends, unless handle_connection returned normally.
 pub fn send_goodbye(socket: net.Conn, reason: listener.EndReason) {
-  match reason {
-    :full => _ = Net.write(socket, "ERR busy\n")
-    :too_long => _ = Net.write(socket, "ERR too_long\n")
-    :draining | :idle | :stopped(_) | :closed | :aborted => {}
+  rejection: Rejection = match reason {
+    :full => :busy
+    :too_long => :too_long
+    :draining | :idle | :stopped(_) | :closed | :aborted => return
   }
+
+  _ = Net.write(socket, "{rejection.reply()}\n")
 }
