@@ -80,7 +80,7 @@ fn outcome_in(county: County, before: State, bulletin: Bulletin, now: Moment) ->
 
 // **The reply is true.** It's worked out beforehand, so this compares it with what publishing does.
 // Nothing calls it.
-pub fn effect_is_what_happens(
+pub fn outcome_is_what_happens(
   edit state: State,
   bulletin: Bulletin,
   county: County,

@@ -1,5 +1,6 @@
 // A ruling is what one bulletin says about one warning in one county. The broker keeps only the
-// newest, so it comes to the same answer in whatever order the bulletins arrive.
+// newest, so it comes to the same answer in whatever order the bulletins arrive. Each one that's
+// kept is what README.md and the log call a "pair".
 
 // The furthest ahead that one bulletin can put a warning's end. Without a limit, a cancellation
 // would have to be remembered for ever.

@@ -36,6 +36,7 @@ StarIndexes is store.Indexes<Warning, Moment> {
 }
 
 pub type State {
+  // README.md calls each of these rows a "pair", of a county and a warning.
   rulings: store.Table<(County, Warning), Ruling, store.InMemory, RulingIndexes> =
     store.Table(max_rows: max_rulings_with_cancels),
 

@@ -3,7 +3,7 @@ part of state
 
 // Forgetting can't be undone, and it goes by a clock that may be wrong. So this many of the newest
 // rulings are kept, and as many stars, however old they seem.
-pub const rulings_to_keep = 100_000
+pub const newest_to_keep = 100_000
 
 // Removes up to `limit` of the rulings that are too old to matter, oldest first, and returns how
 // many.

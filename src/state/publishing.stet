@@ -1,12 +1,17 @@
 // How a bulletin changes the saved rulings and stars.
 part of state
 
+// The claims here are of three kinds: one that defines publishing, the rules that users rely on,
+// and one that another proof needs.
 pub fn State.publish(edit self, bulletin: Bulletin) {
-  // Each ruling that the bulletin makes is weighed against the one that stood.
+  // THE DEFINITION. Each ruling that the bulletin makes is weighed against the one that stood.
   claim every county: County, warning: Warning {
     @ruling(county, warning)
       == hear((old self).ruling(county, warning), bulletin.says(county, warning))
   }
+
+  // USERS' RULES. These follow from the definition. They're worded without `hear` or `merge`, so a
+  // mistake in either would show.
 
   // **Taking effect.** A bulletin decides wherever it's the newest, so a cancellation does cancel.
   claim every county: County, warning: Warning {
@@ -37,7 +42,7 @@ pub fn State.publish(edit self, bulletin: Bulletin) {
     }
   }
 
-  // What has been canceled or upgraded stays so even in a tie.
+  // **Ties.** What has been canceled or upgraded stays so even in a tie.
   claim every county: County, warning: Warning {
     if (old self).ruling(county, warning) is some(ended)
         and ended.verdict is not :until(_)
@@ -69,7 +74,7 @@ pub fn State.publish(edit self, bulletin: Bulletin) {
     }
   }
 
-  // No row is lost or goes back to an older ruling, which is what the store's rule asks.
+  // FOR THE PROOF OF `State.rules`. No row is lost, or goes back to an older ruling.
   claim every key: (County, Warning) {
     if (old @rulings).get(key) is some(earlier) {
       @rulings.get(key) is some(later) and not earlier.outranks(later)
@@ -125,10 +130,13 @@ fn State.record(edit self, warning: Warning, ruling: Ruling, counties: [County])
   }
 }
 
+// What stands once a bulletin has had its say, which may be nothing.
 spec fn hear(standing: Ruling?, arriving: Ruling?) -> Ruling? {
   if arriving is some(ruling) { merge(standing, ruling) } else { standing }
 }
 
+// **Any order.** By the definition of publishing, two bulletins leave the same result either way.
+// Nothing calls this.
 pub proof fn arrival_order_makes_no_difference(
   standing: Ruling?,
   a: Bulletin,
