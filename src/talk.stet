@@ -4,10 +4,10 @@ import server/auth_throttle
 import server/config
 import server/listener
 import server/saved_state
+import ./clients { Client }
 import ./forecasters { Forecaster }
 import ./guests { Guests, Pass }
-import ./links { Link }
-import ./protocol { Request, max_line_size }
+import ./protocol { Request }
 import ./rejection { Rejection }
 import ./screens { Screen }
 import ./state { State, database }
@@ -28,23 +28,25 @@ pub fn handle_connection(
   tokens: config.Tokens,
   station: Station?,
 ) {
-  var link = Link()
+  var client = Client()
 
   // To hang up, this has to return. If it failed after a reply, the listener would reset the
   // connection, and the client would lose whatever it hadn't read.
-  answer_requests(edit connection, edit link, tokens, station) catch Rejection(reason) {
-    link.reply(edit connection, reason.reply())
-    link.flush(edit connection)
+  answer_requests(edit client, edit connection, tokens, station) catch Rejection(reason) {
+    client.reply(edit connection, reason.reply())
+    client.flush(edit connection)
   }
 }
 
 // Fails with a Rejection at a request that ends the connection.
 fn answer_requests(
+  edit client: Client,
   edit connection: listener.Connection,
-  edit link: Link,
   tokens: config.Tokens,
   station: Station?,
 ) {
+  proved require client.forecaster is none
+
   // **Only a forecaster.** The last token that was checked on this connection was a right one.
   claim before Forecaster.publish(_, _) {
     last auth_throttle.verify_token_text(_, _, _) returned :valid(_)
@@ -52,37 +54,39 @@ fn answer_requests(
 
   // It was this client's token that was checked, and against the forecasters' own.
   claim before auth_throttle.verify_token_text(_, token, known) {
-    last read_request returned some(:login(sent)) and sent == token and identical(known, tokens)
+    last Client.read_request returned some(:login(sent))
+      and sent == token
+      and identical(known, tokens)
   }
 
   // What's published is the request that has just been read.
   claim before Forecaster.publish(_, bulletin) {
-    last read_request returned some(:publish(requested)) and requested == bulletin
+    last Client.read_request returned some(:publish(requested)) and requested == bulletin
   }
 
   // Every request is read against the station file, and no bulletin gets past it.
-  claim before read_request(_, _, used) { identical(used, station) }
+  claim before Client.read_request(_, _, used) { identical(used, station) }
   claim before Forecaster.publish(_, bulletin) {
     if station is some(listed) { bulletin.keeps_to(listed) }
   }
 
   // A screen starts out empty, and is for the counties or the channel that it has just asked for.
   claim before follow(_, _, screen, _) {
-    last read_request returned some(request) and screen.board.is_empty() and match request {
+    last Client.read_request returned some(request) and screen.board.is_empty() and match request {
       :subscribe(requested) => screen.coverage == requested and screen.channel is none
       :channel(name) => station?.channels.get(name) is some(channel) and screen.is_for(channel)
       else => false
     }
   }
 
-  var forecaster: Forecaster? = none, pass: Pass? = none
+  var pass: Pass? = none
   loop {
-    invariant if forecaster is not none {
+    invariant if client.forecaster is not none {
       last auth_throttle.verify_token_text(_, _, _) returned :valid(_)
     }
 
-    request = read_request(edit connection, edit link, station)
-    if not is_from_guest(request, forecaster) {
+    request = client.read_request(edit connection, station)
+    if not is_from_guest(request, client.forecaster) {
       pass = none
     } else if pass is none {
       pass = admit_guest(edit connection)
@@ -90,22 +94,20 @@ fn answer_requests(
 
     match request else continue {
       :login(token) => {
-        forecaster = forecasters.log_in(connection.socket, token, tokens) else fail Rejection.token
-        link.forecaster_name = forecaster?.name
-        connection.idle_timeout = forever  // Hours may pass between bulletins.
-        link.reply(edit connection, "OK")
+        client.log_in(edit connection, token, tokens)
+        client.reply(edit connection, "OK")
       }
       :publish(bulletin) => {
-        author = forecaster else fail Rejection.login
-        link.reply(edit connection, author.publish(bulletin))
-        link.flush(edit connection)  // The reply mustn't wait while the next bulletin is saved.
+        author = client.forecaster else fail Rejection.login
+        client.reply(edit connection, author.publish(bulletin))
+        client.flush(edit connection)  // The reply mustn't wait while the next bulletin is saved.
       }
-      :subscribe(coverage) => follow(edit connection, edit link, Screen(coverage), station)
+      :subscribe(coverage) => follow(edit client, edit connection, Screen(coverage), station)
       :channel(name) => {
         channel = station?.channels.get(name) else panic("an unlisted channel has been refused")
-        follow(edit connection, edit link, Screen.for_channel(channel), station)
+        follow(edit client, edit connection, Screen.for_channel(channel), station)
       }
-      :ping => link.reply(edit connection, "PONG")
+      :ping => client.reply(edit connection, "PONG")
     }
   }
 }
@@ -126,33 +128,11 @@ fn admit_guest(edit connection: listener.Connection) -> Pass {
   }
 }
 
-// Returns none if the request has been refused.
-fn read_request(
-  edit connection: listener.Connection,
-  edit link: Link,
-  station: Station?,
-) -> Request? {
-  // A request is made from one whole line, and nothing else.
-  claim if succeeds and result is some(request) {
-    Link.read_line.calls.size == 1
-      and last Link.read_line returned line
-      and protocol.parse(line, station) == request
-  }
-
-  line = link.read_line(edit connection)
-  protocol.parse(line, station) catch reason {
-    // The client may be speaking another protocol, so its later lines mustn't run as commands.
-    if reason is :command { fail reason }
-    link.reply(edit connection, reason.reply())
-    none
-  }
-}
-
 // Keeps a screen up to date until its connection ends. A slow one skips ahead to what's in force
 // now, so nothing queues up for it and it holds up nobody else.
 fn follow(
+  edit client: Client,
   edit connection: listener.Connection,
-  edit link: Link,
   take screen: Screen,
   station: Station?,
 ) {
@@ -167,10 +147,10 @@ fn follow(
     catch_up.calls.size == wait_until_stale.calls.size + 1
   }
 
-  connection.send("OK\n{catch_up(edit screen, is_first: true)}")
+  client.send_update(edit connection, "OK\n{catch_up(edit screen, is_first: true)}")
   loop {
-    wait_until_stale(edit connection, edit link, screen, station)
-    connection.send(catch_up(edit screen))
+    wait_until_stale(edit client, edit connection, screen, station)
+    client.send_update(edit connection, catch_up(edit screen))
   }
 }
 
@@ -193,8 +173,8 @@ fn catch_up(edit screen: Screen, is_first: Bool = false) -> Text {
 // Returns when a bulletin or the time may have changed the screen's board, and answers its requests
 // meanwhile. Half a line from it doesn't hold up its updates.
 fn wait_until_stale(
+  edit client: Client,
   edit connection: listener.Connection,
-  edit link: Link,
   screen: Screen,
   station: Station?,
 ) {
@@ -212,17 +192,11 @@ fn wait_until_stale(
     time_left = screen.time_left(Clock.now())
     if time_left <= 0s { return }
 
-    connection.mark_idle()
-    if listener.is_draining() { fail listener.EndReason.draining }
     timeout = min(time_left, clock_check_interval)
-    _ = connection.wait_for_more_input_or(news.key, timeout, () => news.is_due())
-
-    input = connection.buffered()
-    if not input.has('\n') and input.size <= max_line_size { continue }
-    match read_request(edit connection, edit link, station) else continue {
-      :ping => link.reply(edit connection, "PONG")
+    match client.read_request_or(edit connection, station, news, timeout) else continue {
+      :ping => client.reply(edit connection, "PONG")
       :login(_) | :publish(_) | :subscribe(_) | :channel(_) =>
-        link.reply(edit connection, Rejection.subscribed.reply())
+        client.reply(edit connection, Rejection.subscribed.reply())
     }
   }
 }
