@@ -1,36 +1,43 @@
 # Warnings Still in Force
-A weather bulletin broker. Forecasters start, extend, cancel and upgrade warnings over TCP. The broker follows each warning county by county, and tells each screen what has changed in its own counties, with a ticker line for viewers.
+This is a weather bulletin broker for a television station whose channels cover different counties. Forecasters connect over TCP to start, extend, cancel and upgrade warnings. The broker follows each warning county by county. It tells each screen what has changed in that screen's own counties, and gives it a ticker line for viewers.
 
 ## Running it
+Paste this into bash, in the project's folder. It builds and starts the broker, connects a screen and a forecaster, and publishes two bulletins.
+
     stet build
-    export TOKEN=$(od -An -N16 -tx1 /dev/urandom | tr -d ' ')
+    TOKEN=$(od -An -N16 -tx1 /dev/urandom | tr -d ' ')
     FORECASTERS=ann:$TOKEN tmp/main --listen 127.0.0.1:7400 --data data &
+    sleep 1
 
-`FORECASTERS` lists `name:token` pairs, separated by commas. A token can't contain a space, and should have at least 16 characters. Anyone who can connect may subscribe. There's no TLS, so keep the broker on a network that you trust.
-
-Once it says that it's listening, try this in bash:
-
-    at() { date -u -d "$1" +%FT%TZ; }
+    at() { date -u -d "$1" +%FT%H:%M:00Z; }
     exec 3<> /dev/tcp/127.0.0.1/7400 4<> /dev/tcp/127.0.0.1/7400
-    echo "SUBSCRIBE adams,boone" >&3
+    echo "SUBSCRIBE adams,boone" >&3; sleep 1
     echo "LOGIN $TOKEN" >&4
     echo "START tornado.watch.1 $(at '-9 min') $(at '2 hours') adams,boone,clay" >&4; sleep 1
     echo "UPGRADE tornado.watch.1 tornado.warning.1 $(at now) $(at '30 min') boone" >&4
     timeout 1 cat <&3
+    kill $!; wait $!
 
-At noon, the screen reads:
+After the broker's own messages, it prints what the screen was sent. The times here are for a first run at noon UTC on January 9.
 
     OK
     TICKER NO WARNINGS IN FORCE
     SHOW adams tornado.watch.1 2027-01-09T14:00:00Z
     SHOW boone tornado.watch.1 2027-01-09T14:00:00Z
     TICKER TORNADO WATCH until Jan 9 14:00Z: ADAMS, BOONE
-    SHOW boone tornado.warning.1 2027-01-09T12:30:01Z
+    SHOW boone tornado.warning.1 2027-01-09T12:30:00Z
     DROP boone tornado.watch.1 upgraded
-    TICKER TORNADO WARNING until Jan 9 12:30:01Z: BOONE | TORNADO WATCH until Jan 9 14:00Z: ADAMS
+    TICKER TORNADO WARNING until Jan 9 12:30Z: BOONE | TORNADO WATCH until Jan 9 14:00Z: ADAMS
+
+`--data` names the folder where warnings are saved, which is `data` by default. `FORECASTERS` is required, and lists each forecaster as `name:token`, separated by commas. A token can't contain a space, and should have at least 16 characters. Anyone who can connect may subscribe. There's no TLS, so keep the broker on a network that you trust.
+
+### The messages at the first start
+Two messages ask you to set an environment variable. Neither stops the broker, and you can ignore both while you try it out.
+- **`DATA_THERE`.** The folder had no data, so the broker has started empty. Set `DATA_THERE=1` for every later start. If the path is then mistyped or the disk isn't mounted, the broker refuses to start, where it would otherwise tell every screen that no warnings are in force.
+- **`BACKUP_SENT`.** The broker knows of no backup on another machine, and says so at each start. If you don't need one, set `BACKUP_SENT=none`. If you do, `stet deploy backup` writes the program out/backup, which copies a running broker's data. Set `BACKUP_SENT` to the folder where `out/backup send` writes its receipt.
 
 ## The station file
-`--station FILE` lists the station's hazards, counties and channels. With it, typos are refused, an upgrade may be to a more dangerous hazard, and a channel's ticker is ready to go on air. To try [example.station](example.station), stop the first broker, and in the same shell run:
+`--station FILE` lists the station's hazards, counties and channels. With it, typos are refused, an upgrade may be to a more dangerous hazard, and a channel's ticker is ready to go on air. To try [example.station](example.station), go on in the same shell:
 
     FORECASTERS=ann:$TOKEN tmp/main --listen 127.0.0.1:7400 --data tmp/example --station example.station &
     sleep 1
@@ -39,6 +46,7 @@ At noon, the screen reads:
     echo "LOGIN $TOKEN" >&4
     echo "START tornado.warning.1 $(at now) $(at '30 min') boone,st_louis" >&4
     timeout 1 cat <&3
+    kill $!; wait $!
 
 At noon in Chicago, the screen's last line is:
 
@@ -76,7 +84,7 @@ For each warning in each county, the bulletin with the latest `issued` time deci
 
 An UPGRADE has to raise the level. With a station file, it has to raise the level, the hazard's danger or both, and lower neither.
 
-The reply comes once the bulletin is on disk, and says what it did, as in `OK changed=clay unchanged=boone late=adams`. A county is `changed` exactly when what's in force there has changed. In a `late` county, another bulletin overrules this one, or one half of this upgrade. If the other half changed something, the county is named under both, as in `OK changed=adams,boone late=adams`.
+The reply comes once the bulletin is on disk, and says what it did, as in `OK changed=clay unchanged=boone late=adams`. A county is `changed` exactly when what's in force there has changed. In a `late` county, another bulletin overrules this one, or one half of this upgrade. If the other half changed something, the county is named under both, as in `OK changed=adams,boone late=adams`. A county that's neither is `unchanged`.
 
 Bulletins may be sent in a batch, as by `cat batch > /dev/tcp/127.0.0.1/7400`. The whole lines that the broker has received are carried out in order, even if their sender has gone, up to any line that ends the connection. If it finds that a forecaster's replies can't be delivered, it logs that once, with their name.
 
@@ -113,67 +121,66 @@ Use a new number afterwards, since that CANCEL makes every older bulletin for th
 - A county with several warnings of one hazard and level is named once for them, under the latest end.
 
 ### Errors
-A refused request gets `ERR` and a word, and changes nothing. src/rejection.stet explains the words, apart from these:
-- `full`: there's no room in memory, on the disk or in the store, which counts pairs of a warning and a county. A START, EXTEND or UPGRADE may take it up to 250,000 pairs, and a CANCEL with a list up to 260,000. A bulletin that adds no pair, or a star, is never refused for either limit.
-- `down`: the bulletin may or may not have been saved, so send it again.
-- `too_long` and `busy`: the line is over 64 KB, or there are too many connections. The last 16 connections are kept for forecasters whose first request is LOGIN.
+A refused request gets `ERR` and one of these words. It changes nothing, except perhaps with `down`.
 
-With a station file, a START, EXTEND, UPGRADE or SUBSCRIBE that names an unlisted county or hazard is refused whole, with those names in alphabetical order, as in `ERR unlisted booone,tornadoe`. CANCEL takes any name. An unknown channel, or any without a file, gets `ERR unlisted` and its name.
+| Word | What it means |
+|-|-|
+| `command` | The line is blank, isn't UTF-8, or doesn't begin with a command in capitals. |
+| `args` | The command has too many words or too few. Check for a space in the list of counties. |
+| `warning` | A warning isn't written as `hazard.level.number`. |
+| `county` | A county's name is malformed, or a star isn't alone at the end of a CANCEL. |
+| `time` | A time isn't in RFC 3339, as `2027-01-09T21:00:00Z` is. |
+| `unlisted` | The names that follow aren't in the station file. |
+| `ending` | `until` isn't after `issued`, or is more than 30 days after it. |
+| `weaker` | The UPGRADE isn't to a stronger warning. Start the new warning and cancel the old one instead. |
+| `future` | `issued` is over a minute ahead of the broker's clock, and this isn't the CANCEL that ends a warning from a fast clock. |
+| `login` | A bulletin was sent before LOGIN. |
+| `token` | The token isn't a forecaster's. |
+| `subscribed` | The connection has become a screen, so it can only send PING. |
+| `full` | There's no room in the store, in memory or on the disk. |
+| `down` | The store failed, and the bulletin may or may not have been saved. Send it again. |
+| `too_long` | The line is over 64 KB. |
+| `busy` | There are too many connections. The last 16 are kept for forecasters whose first request is LOGIN. |
 
 The broker hangs up after `command`, `token`, `login`, `too_long` and `busy`, without losing any earlier reply.
 
+With a station file, a START, EXTEND, UPGRADE or SUBSCRIBE that names an unlisted county or hazard is refused whole, with those names in alphabetical order, as in `ERR unlisted booone,tornadoe`. CANCEL takes any name. An unknown channel, or any without a file, gets `ERR unlisted` and its name.
+
+## Limits
+The store counts **pairs** of a warning and a county. A START, EXTEND or UPGRADE may take it up to 250,000 pairs, and a CANCEL with a list up to 260,000. A bulletin that adds no pair, or a star, is never refused for either limit.
+
+These weaknesses are known and accepted:
+- Ended pairs take up room for 30 days, so a full store can refuse a new warning.
+- When memory is full, a star can get `ERR full` where a CANCEL with a list works.
+- A star with a wrong number overrules an older START of that number.
+- A hostile client with many very wide screens slows every bulletin.
+- After a crash, a data file that has been cut short is taken for a torn write. The broker starts without what's missing, and only the log says so.
+- With over 100,000 newer pairs, a clock that's far ahead can lose a warning for good.
+
 ## What's proved
-These take the library's word for how its store, its connections and its check of a token work. `stet prove --list-claims` prints the claims.
+The proofs are about what the broker decides, and they rely on the first three jobs in the next section. They also take the library's word for how its store, its connections and its check of a token work. `stet prove --list-claims` prints the exact claims.
 
-Every rule below relies on two jobs that are only tested: putting a request together from the words of its line, and writing the text of each reply, update and ticker.
+- **Only forecasters publish.** A bulletin comes from one whole line, on a connection whose latest token was right. Its counties are exactly the ones that were written.
+- **Bad bulletins are refused.** A bulletin is refused for its times, its strength or an unlisted name exactly when it breaks the rules above, so no upgrade lowers the level or the danger. It's refused for the number of pairs exactly when it would add some past its limit.
+- **The newest bulletin decides** each warning in each county, in whatever order they arrive, so a late one revives nothing. A bulletin changes no warning or county that it doesn't name, and a star counts as naming every county.
+- **A wrong clock can't block a CANCEL.** One that's dated like the bulletin that keeps a warning in force in a county isn't refused as `future`, if it names just that county or is a star. Once it's saved, the warning has ended there.
+- **Replies are true.** A bulletin only gets `OK` once the store has confirmed it, as one change. The counties that count as `changed`, `unchanged` and `late` are exactly those described above.
+- **Screens agree.** An update has only what has changed, with every SHOW before any DROP, and leaves its screen with exactly the warnings in force in its counties. That holds for an old screen, a new one and a channel's. The broker never takes a screen that's wrong for one that's up to date.
+- **A ticker's groups are right.** They're in order, and have every warned county and no other, under the right hazard, level and ending time. A channel's has a county once for each hazard and level, under the latest end.
+- **Clearing out old bulletins is safe.** It never ends or revives a warning, unless the clock is then set back. Whatever the clock says, it never takes the store below 100,000 pairs, or below 100,000 stars.
 
-**The station file.** Reading it, refusing a bad one and handing it to each connection are only tested. The proofs go by the lists and channels as they were read.
-- A channel only covers listed counties, and has the file's on-air names and order of hazards.
-
-**Bulletins.**
-- Only a whole line is published, never one that was cut off. Once a reply can't be delivered, gathering the rest of the input is only tested.
-- A list of counties is read as exactly the ones that were written. Only a star that stands alone is read as every county, and only a CANCEL can have one.
-- A bulletin is only published on a connection whose latest token was a forecaster's, and no other code publishes one.
-- A bulletin is refused for its times, its strength or an unlisted name exactly when it breaks the rules above. Which error it gets, and which names an `ERR unlisted` gives, are only tested.
-- With a station file, no bulletin that's published starts or extends a warning for an unlisted county or hazard, and no upgrade lowers the danger.
-- A bulletin decides a warning in each county where it's the newest for that warning. It changes nothing in a county that it doesn't name, or about a warning that it doesn't name. A star counts as naming every county.
-- A star leaves its warning in force nowhere, unless a newer bulletin put it there, and changes no other warning.
-- Whatever the clock says, a CANCEL with the issue time of the bulletin that keeps a warning in force in a county isn't refused as `future`, if it names that county alone or is a star. Once it's saved, the warning has ended there.
-- A bulletin never changes what a newer one ruled, so a late one revives nothing. Two accepted bulletins leave the same result in either order, even in a tie.
-- An upgrade never lowers the level, and without a station file it raises it. Each of its counties gets the stronger warning, unless a bulletin that's at least as new has ruled on that warning there.
-- An upgrade's two halves are decided separately, so one that's `late` can still change a screen. It starts the stronger warning even if a newer bulletin canceled the weaker, and ends the weaker even if a newer one canceled the stronger.
-- A bulletin is one change to the store, and its reply only says `OK` if the store confirmed that change. Sending that reply, and that the change survives a crash, are only tested.
-- A county counts as `changed` exactly when the bulletin changes what's in force there, at the time of saving. It's `late` exactly when any part of the bulletin is overruled there, and `unchanged` if it's neither. For a star, the `changed` counties are exactly those where the warning has gone off the air, and the `late` ones those where it's still on.
-- Clearing out old bulletins never ends or revives a warning, unless the clock is then set back.
-- Whatever the clock says, clearing out never takes the store below 100,000 pairs of a warning and a county, or below 100,000 stars. That it keeps the newest, and that it removes anything at all, are only tested.
-
-**Screens.** These say what a screen gets when it's updated. That a bulletin sets off that update is only tested.
-- A screen starts out empty, and covers exactly the counties in its request, or those of its channel. So a channel's screen has the same warnings as one that subscribed to its counties. Refusing a SUBSCRIBE for an unlisted county is only tested.
-- The changes that are worked out for a screen leave it with exactly the warnings in force in its counties, whatever it showed before, and include nothing that it already knew. So an old screen and a new one that catch up at the same moment show the same.
-- The broker never takes a screen for up to date unless it has exactly the warnings in force, whatever has been published and wherever the clock has been set.
-- While the broker waits for a screen's next change, it checks the time at least once a second, and when one of the screen's warnings ends.
-- After a screen's first update, it's only sent another if its warnings have changed. Any change that the broker finds is sent before it waits again.
-- An update's SHOW and DROP lines are those changes and no others, and every SHOW comes before any DROP. So a screen has every warning that's in force before it loses any. A DROP says `canceled` or `upgraded` exactly when that's what the deciding bulletin did.
-
-**The ticker.** What's proved is how warnings are grouped and ordered. That a screen gets the right kind of ticker, made from its own warnings and the station file's order of hazards, is only tested. So are its dates, zones and on-air names.
-- On SUBSCRIBE's ticker, a county is under a hazard, level and ending time exactly when the screen has such a warning for it.
-- On a channel's, a county is named once for each hazard and level that the screen has for it, under the time when the last of those ends, and nowhere else. That includes hazards that are no longer listed.
-- No group is empty or repeated, and none names a county twice.
-- Groups are in order of level, hazard and ending time, and each one's counties are in order. SUBSCRIBE's hazards are alphabetical, and a channel's are in the file's order, with unlisted ones last.
-
-## What's checked at run time
-- The store refuses any change that replaces a saved ruling or star with an older one, or forgets a recent one. It's also proved that the broker makes no such change.
-- The store keeps to its 260,000 pairs, only a CANCEL takes it past 250,000, and every name is checked as it's read.
+As a second line of defense, the store also checks every change as it runs. It refuses one that goes back to an older bulletin, forgets a recent one or passes 260,000 pairs.
 
 ## What's only tested
-- The text of requests, replies, updates and the ticker. A plain model (src/model.tests) checks these on generated bulletins, with three hazards, all four levels and several days. It also checks the running broker as its clock is moved, even by years, and its power fails, and that a screen is woken for each change and expiry.
-- That editing, adding or removing the station file loses, ends and revives nothing. The model's runs restart the broker with generated files, and compare a channel's screen as well.
-- Local times, including both changes of the clocks, and that a bad station file leaves the data untouched.
-- That a confirmed bulletin survives a crash or a power failure, that an upgrade or a star is saved whole or not at all, and that nobody hears of a bulletin before it's on disk, even by repeating it.
-- That a bulletin which is a repeat, or is overruled in full, writes nothing, and is quick with 200 large screens.
-- That a full store or disk refuses an upgrade whole, and leaves the weaker warning standing, and that a CANCEL has its extra room, and a star still works when that's full too.
-- Connections that are cut, stall or meet a shutdown partway through a bulletin.
-- That a batch is carried out though its sender has hung up or stopped reading, and that this is logged once.
-- That a token reaches no reply, log or file, and that one which is taken off the list stops working after a restart.
-- Clients that act at once, a screen that stops reading, and 200 screens.
-- That a broker which is full of screens or strangers still lets a forecaster in.
+Most tests run the real broker on a simulated network, disk and clock, and some compare it with a plain model on generated bulletins. Scripts run the built broker with 200 screens, a full store and real sockets. `stet test --scripts` runs them all.
+
+- Reading the station file, refusing a bad one, and handing it to each connection.
+- Putting a request together from the words of its line, which error it gets, and refusing a SUBSCRIBE for an unlisted county.
+- Writing the text of each reply, update and ticker, with its times and on-air names, and giving each screen the right kind of ticker for its own warnings.
+- That a reply is sent, and that a bulletin wakes the screens that it affects.
+- That a bulletin is saved whole or not at all, that nobody hears of it before it's on disk, and that after `OK` it survives a crash or a power failure.
+- That editing the station file loses, ends and revives nothing.
+- That old bulletins are cleared out at all, and that it's the newest which are kept.
+- That a repeated or overruled bulletin writes nothing and is quick, and that a star works on a full store.
+- That a batch is carried out though its sender has gone, and that clients who stall, hang up, act at once or crowd the broker don't keep a forecaster out.
+- That a token reaches no reply, log or file, and stops working at a restart once it's off the list.
